@@ -1,0 +1,15 @@
+# Notes
+
+## Open questions
+SPEC.md leaves these open. Each has the answer that the package gives today.
+- **May an inner ring call outward?** No, that's a fault. The return from such a call would enter the inner ring somewhere other than a gate's entry.
+- **Can a kernel handle a fault, or change segments and gates as it runs?** No. A fault goes to the program that imports the package, and the tables are fixed once a machine is made.
+- **Who may halt?** Any ring, since that's how a program gives its result.
+
+## Rules that must always hold
+1. Less trusted code enters an inner ring only at a gate's stated entry.
+2. An address passed inward never gains its receiver's privileges.
+3. A gate call that fails any check leaves both stacks and the current ring unchanged.
+4. No code reads or writes past a segment's limit, or in a segment that its ring has no right to.
+5. The segment details that are kept ready never give a different answer from the segment table.
+6. No program's bytes can crash or hang the host. A run ends with a result, an exact fault, or its steps used up.

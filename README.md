@@ -1,0 +1,3 @@
+# rings
+
+An invented processor with segments, four privilege rings and call gates, as a Stet package.
