@@ -2,7 +2,12 @@
 
 pub module
 
+import ./processor/fault
+import ./processor/machine
 import ./processor/program
+import ./processor/instruction
+
+pub type NumberRegister = instruction.Source
 
 pub type Program = program.Program
 pub type Segment = program.Segment
@@ -10,3 +15,9 @@ pub type Kind = program.Kind
 pub type Ring = program.Ring
 pub type Location = program.Location
 pub type BadProgram = program.BadProgram
+
+pub type Machine = machine.Machine
+pub type Outcome = machine.Outcome
+
+pub type Fault = fault.Fault
+pub type Reason = fault.Reason
