@@ -2,6 +2,8 @@
 
 pub module
 
+import ./assembler/assembler
+import ./assembler/line
 import ./processor/fault
 import ./processor/machine
 import ./processor/program
@@ -21,3 +23,8 @@ pub type Outcome = machine.Outcome
 
 pub type Fault = fault.Fault
 pub type Reason = fault.Reason
+
+pub type BadAssembly = line.BadAssembly
+
+// Turns assembly text into a program.
+pub fn assemble(source: Str) -> Program fails BadAssembly { assembler.assemble(source) }

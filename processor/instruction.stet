@@ -9,27 +9,35 @@ pub const zero_register = 16
 pub type Target = u8 where it < zero_register
 pub type Source = u8 where it <= zero_register
 
-pub table Opcode | byte: u8 {
-  halt           | 0x01
-  add            | 0x10
-  subtract       | 0x11
-  multiply       | 0x12
-  divide         | 0x13
-  remainder      | 0x14
-  bit_and        | 0x15
-  bit_or         | 0x16
-  bit_xor        | 0x17
-  shift_left     | 0x18
-  shift_right    | 0x19
-  shift_signed   | 0x1a
-  move           | 0x1b
-  jump           | 0x20
-  if_equal       | 0x21
-  if_unequal     | 0x22
-  if_less        | 0x23
-  if_not_less    | 0x24
-  if_below       | 0x25
-  if_not_below   | 0x26
+// How an instruction's operands are written, and which fields they go in.
+pub type Shape =
+  | source      // a
+  | arithmetic  // a, b, c + constant
+  | move        // a, c + constant
+  | jump        // constant
+  | branch      // a, b, constant
+
+pub table Opcode | byte: u8 | mnemonic: Str | shape: Shape {
+  halt           | 0x01     | "halt"        | :source
+  add            | 0x10     | "add"         | :arithmetic
+  subtract       | 0x11     | "sub"         | :arithmetic
+  multiply       | 0x12     | "mul"         | :arithmetic
+  divide         | 0x13     | "div"         | :arithmetic
+  remainder      | 0x14     | "rem"         | :arithmetic
+  bit_and        | 0x15     | "and"         | :arithmetic
+  bit_or         | 0x16     | "or"          | :arithmetic
+  bit_xor        | 0x17     | "xor"         | :arithmetic
+  shift_left     | 0x18     | "shl"         | :arithmetic
+  shift_right    | 0x19     | "shr"         | :arithmetic
+  shift_signed   | 0x1a     | "sar"         | :arithmetic
+  move           | 0x1b     | "mov"         | :move
+  jump           | 0x20     | "jump"        | :jump
+  if_equal       | 0x21     | "beq"         | :branch
+  if_unequal     | 0x22     | "bne"         | :branch
+  if_less        | 0x23     | "blt"         | :branch
+  if_not_less    | 0x24     | "bge"         | :branch
+  if_below       | 0x25     | "bltu"        | :branch
+  if_not_below   | 0x26     | "bgeu"        | :branch
 }
 
 const opcode_of_byte = List.filled_by(256, byte => find_opcode(u8(byte)))

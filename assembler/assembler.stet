@@ -1,0 +1,146 @@
+// Turns assembly text into a program. The first pass lays out the segments and finds the names, and
+// the second reads the lines that use those names.
+
+import ../processor/instruction { Opcode }
+import ../processor/program { Kind, Location, Program, Segment, word_size }
+import ./line { BadAssembly, Line }
+import ./names { Names }
+import ./operands
+
+// What the second pass has to read from the rest of a line.
+type Deferred = instruction(Opcode, Location) | start
+
+type Assembler {
+  segments: List<Segment> = [],
+  start: Location? = none,
+  names: Names = Names(),
+  // The segment that's being filled.
+  current: u16? = none,
+}
+
+pub fn assemble(source: Str) -> Program fails BadAssembly {
+  var assembler = Assembler {}, second_pass = List<(Deferred, Line)>()
+  lines = source.lines()
+  for index, text in lines {
+    var line = Line(index + 1, text)
+    if assembler.lay_out(edit line) is some(deferred) {
+      second_pass.push((deferred, line))
+    } else {
+      line.finish()
+    }
+  }
+
+  for edit entry in second_pass {
+    assembler.complete(entry.0, edit entry.1)
+    entry.1.finish()
+  }
+
+  start = assembler.start
+    else fail BadAssembly { line: lines.size + 1, problem: "there's no `start` line" }
+  Program { segments: assembler.segments, start }
+}
+
+fn Assembler.lay_out(edit self, edit line: Line) -> Deferred? {
+  while not line.is_done() {
+    word = line.name()
+    if not line.accept(":") { return @lay_out_statement(word, edit line) }
+    @names.add_label(line, word, @here(line))
+  }
+
+  none
+}
+
+fn Assembler.lay_out_statement(edit self, word: Str, edit line: Line) -> Deferred? {
+  match word {
+    "start" => return :start
+    "bytes" => @append_items(edit line, read_bytes)
+    "words" => @append_items(edit line, read_word)
+    "zeros" => @append_zeros(line, line.unsigned())
+    else => {
+      kind = Kind.from_name(word) else return @lay_out_instruction(word, line)
+      @begin_segment(kind, edit line)
+    }
+  }
+
+  none
+}
+
+fn Assembler.lay_out_instruction(edit self, mnemonic: Str, line: Line) -> Deferred {
+  opcode = Opcode.all.first_where(each => each.mnemonic == mnemonic)
+    else fail line.error("there's no instruction named {mnemonic}")
+  location = @here(line)
+  @append(line, [0; word_size])
+  :instruction(opcode, location)
+}
+
+fn Assembler.complete(edit self, deferred: Deferred, edit line: Line) {
+  match deferred {
+    :instruction(opcode, Location { segment, offset }) => {
+      fields = operands.read_fields(edit line, opcode.shape, @names, segment)
+      @segments[segment].contents[offset..offset + word_size].copy_from(
+        instruction.encode(opcode, fields)
+      )
+    }
+    :start => {
+      if @start is not none { fail line.error("there's already a `start` line") }
+      @start = @names.read_location(edit line)
+    }
+  }
+}
+
+fn Assembler.begin_segment(edit self, kind: Kind, edit line: Line) {
+  name = line.name()
+  @current = @names.add_segment(line, name)
+  line.keyword("ring")
+  ring = line.ring()
+  readers = if line.accept_word("readers") { line.ring() } else { 0 }
+  limit = if kind is :stack {
+    line.keyword("limit")
+    line.unsigned()
+  } else {
+    0
+  }
+
+  @segments.push(Segment { name, kind, ring, readers, limit })
+}
+
+// Where the next byte goes.
+fn Assembler.here(self, line: Line) -> Location {
+  segment = @current else fail line.error("this has to be inside a segment")
+  Location { segment, offset: @segments[segment].limit }
+}
+
+// Zeros at the end of a segment only raise its limit, so they take no room in the program.
+fn Assembler.append_zeros(edit self, line: Line, count: Size) {
+  end = @here(line)
+  @segments[end.segment].limit =
+    u32.of(count + end.offset) else fail line.error("the segment's limit doesn't fit in 32 bits")
+}
+
+fn Assembler.append(edit self, line: Line, bytes: [u8]) {
+  end = @here(line)
+  @append_zeros(line, bytes.size)
+  edit contents = @segments[end.segment].contents
+  contents.grow_to(end.offset, 0)
+  contents.extend(bytes)
+}
+
+fn Assembler.append_items(
+  edit self,
+  edit line: Line,
+  read_item: fn(edit Line) -> List<u8> fails BadAssembly,
+) {
+  loop {
+    item = read_item(edit line)
+    @append(line, item)
+    if not line.accept(",") { return }
+  }
+}
+
+fn read_bytes(edit line: Line) -> List<u8> {
+  if line.starts_with("\"") { line.quoted().into_bytes() } else { [u8(line.integer(0, 255))] }
+}
+
+fn read_word(edit line: Line) -> List<u8> {
+  u64.wrap(line.integer(Int.min_value(), Int.max_value())).le_bytes().list()
+}

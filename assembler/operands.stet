@@ -1,0 +1,66 @@
+// Reads an instruction's operands into its fields.
+
+import ../processor/instruction { Fields, Shape, zero_register }
+import ./line { Line }
+import ./names { Names }
+
+// `segment` is the one that the instruction is in.
+pub fn read_fields(edit line: Line, shape: Shape, names: Names, segment: u16) -> Fields {
+  match shape {
+    :source => Fields { a: source(edit line) }
+    :arithmetic => {
+      a = before_comma(edit line, target)
+      b = before_comma(edit line, source)
+      Fields { ..value(edit line), a, b }
+    }
+    :move => {
+      a = before_comma(edit line, target)
+      Fields { ..value(edit line), a }
+    }
+    :jump => Fields { constant: names.read_label(edit line, segment) }
+    :branch => {
+      a = before_comma(edit line, source)
+      b = before_comma(edit line, source)
+      Fields { a, b, constant: names.read_label(edit line, segment) }
+    }
+  }
+}
+
+fn before_comma<E>(edit line: Line, read_register: fn(edit Line) -> u8 fails E) -> u8 {
+  register = read_register(edit line)
+  line.symbol(",")
+  register
+}
+
+fn accept_register(edit line: Line, prefix: Str, count: u8) -> u8? {
+  word = line.peek_word()
+  number = try (try word.strip_prefix(prefix)).parse_digits(10)
+  if number < count and line.accept_word(word) { u8(number) } else { none }
+}
+
+fn accept_source(edit line: Line) -> u8? {
+  if line.accept_word("zero") {
+    zero_register
+  } else {
+    accept_register(edit line, "r", zero_register)
+  }
+}
+
+fn source(edit line: Line) -> u8 {
+  accept_source(edit line) else fail line.expected("r0 to r15 or zero")
+}
+
+fn target(edit line: Line) -> u8 {
+  accept_register(edit line, "r", zero_register) else fail line.expected("r0 to r15")
+}
+
+// Reads `5`, `r1`, `r1 + 5` or `r1 - 5` into c and the constant.
+fn value(edit line: Line) -> Fields {
+  c = accept_source(edit line) else return Fields { c: zero_register, constant: signed(edit line) }
+  Fields {
+    c,
+    constant: if line.starts_with("-") or line.accept("+") { signed(edit line) } else { 0 },
+  }
+}
+
+fn signed(edit line: Line) -> u32 { u32.wrap(line.integer(i32.min_value(), i32.max_value())) }

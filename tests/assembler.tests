@@ -1,0 +1,74 @@
+import rings { Location, Segment }
+
+test "segments, labels and data are laid out in order" {
+  program = rings.assemble("""
+    start app.main  ; A name can be used before it's defined.
+    variables table ring 1 readers 2
+      bytes "é;", 0xff
+      zeros 1
+      words -2
+      zeros 100
+    stack app_stack ring 3 limit 0x40
+    code app ring 3
+    again: halt zero
+    main:
+      add r1, r15, r2 - 1
+      bne r1, zero, again
+    """)
+
+  expect program.start == Location { segment: 2, offset: 8 }
+  expect program.segments[0] == Segment {
+    name: "table",
+    kind: :variables,
+    ring: 1,
+    readers: 2,
+    limit: 113,
+    contents: [0xc3, 0xa9, ';', 0xff, 0, 0xfe, 0xff, 0xff, 0xff, 0xff, 0xff, 0xff, 0xff],
+  }
+
+  expect program.segments[1] == Segment { name: "app_stack", kind: :stack, ring: 3, limit: 64 }
+  code = program.segments[2].contents
+  expect code[..8] == [0x01, 16, 0, 0, 0, 0, 0, 0]
+  expect code[8..16] == [0x10, 1, 15, 2, 0xff, 0xff, 0xff, 0xff]
+  expect code[16..] == [0x22, 1, 16, 0, 0, 0, 0, 0]
+}
+
+fn error_in(source: Str) -> Text {
+  _ = rings.assemble(source) catch error { return "{error}" }
+  "no error"
+}
+
+test error_in {
+  ""                => "line 1: there's no `start` line"
+  "halt r0"         => "line 1: this has to be inside a segment"
+  "code app ring 4" => "line 1: expected a number from 0 to 3, but found `4`"
+  "stack s ring 0"  => "line 1: expected `limit`, but found the end of the line"
+  "\nstart nowhere" => "line 2: there's no segment named nowhere"
+}
+
+fn problem_in(line: Str) -> Text {
+  error_in("start app\ncode app ring 3\n{line}").trim_prefix("line 3: ")
+}
+
+test problem_in {
+  "fly r0"                    => "there's no instruction named fly"
+  "mov zero, 1"               => "expected r0 to r15, but found `zero, 1`"
+  "halt r16"                  => "expected r0 to r15 or zero, but found `r16`"
+  "halt r0 r1"                => "expected the end of the line, but found `r1`"
+  "mov r0 1"                  => "expected `,`, but found `1`"
+  "mov r0, 2147483648"        => "expected a number from -2147483648 to 2147483647, but found `2147483648`"
+  "mov r0, -2147483648"       => "no error"
+  "words -0x8000000000000000" => "no error"
+  "bytes 256"                 => "expected a number from 0 to 255, but found `256`"
+  "bytes \"open"              => "the closing quote is missing"
+  "jump away"                 => "the segment has no label named away"
+  "twice: twice:"             => "this segment already has a label named twice"
+  "code app ring 0"           => "there's already a segment named app"
+  "start app"                 => "there's already a `start` line"
+  "→"                         => "expected a name, but found `→`"
+}
+
+test "a segment can't outgrow 32 bits" {
+  expect error_in("variables big ring 0\nzeros 0xffffffff\nbytes 1")
+    == "line 3: the segment's limit doesn't fit in 32 bits"
+}
