@@ -5,12 +5,12 @@ pub module
 import ./assembler/assembler
 import ./assembler/line
 import ./processor/fault
+import ./processor/instruction
 import ./processor/machine
 import ./processor/program
-import ./processor/instruction
+import ./processor/segments
 
-pub type NumberRegister = instruction.Source
-
+// Describing a program.
 pub type Program = program.Program
 pub type Segment = program.Segment
 pub type Kind = program.Kind
@@ -18,12 +18,19 @@ pub type Ring = program.Ring
 pub type Location = program.Location
 pub type BadProgram = program.BadProgram
 
+// Running it.
 pub type Machine = machine.Machine
 pub type Outcome = machine.Outcome
+pub type Address = segments.Address
+pub type NumberRegister = instruction.Source
+pub type AddressRegister = instruction.AddressSource
 
+// What went wrong.
 pub type Fault = fault.Fault
 pub type Reason = fault.Reason
-
+pub type Refusal = fault.Refusal
+pub type Access = fault.Access
+pub type Mode = fault.Mode
 pub type BadAssembly = line.BadAssembly
 
 // Turns assembly text into a program.

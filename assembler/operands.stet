@@ -1,6 +1,6 @@
 // Reads an instruction's operands into its fields.
 
-import ../processor/instruction { Fields, Shape, zero_register }
+import ../processor/instruction { Fields, Shape, stack_register, zero_register }
 import ./line { Line }
 import ./names { Names }
 
@@ -23,7 +23,31 @@ pub fn read_fields(edit line: Line, shape: Shape, names: Names, segment: u16) ->
       b = before_comma(edit line, source)
       Fields { a, b, constant: names.read_label(edit line, segment) }
     }
+    :load => transfer(edit line, target)
+    :store => transfer(edit line, source)
+    :load_address => transfer(edit line, address_target)
+    :store_address => transfer(edit line, address_source)
+    :location => {
+      a = before_comma(edit line, address_target)
+      location = names.read_location(edit line)
+      [b, c] = location.segment.le_bytes()
+      Fields { a, b, c, constant: location.offset }
+    }
+    :trust => {
+      a = before_comma(edit line, target)
+      Fields { a, b: address_source(edit line) }
+    }
   }
+}
+
+// Reads a register and a place, such as `r1, [a0]`, `r1, [sp - 8]` or `r1, [a0 + r2 + 8]`.
+fn transfer<E>(edit line: Line, read_register: fn(edit Line) -> u8 fails E) -> Fields {
+  a = before_comma(edit line, read_register)
+  line.symbol("[")
+  b = address_source(edit line)
+  rest = if has_addend(edit line) { value(edit line) } else { Fields { c: zero_register } }
+  line.symbol("]")
+  Fields { ..rest, a, b }
 }
 
 fn before_comma<E>(edit line: Line, read_register: fn(edit Line) -> u8 fails E) -> u8 {
@@ -54,13 +78,22 @@ fn target(edit line: Line) -> u8 {
   accept_register(edit line, "r", zero_register) else fail line.expected("r0 to r15")
 }
 
+fn address_source(edit line: Line) -> u8 {
+  if line.accept_word("sp") { return stack_register }
+  accept_register(edit line, "a", stack_register) else fail line.expected("a0 to a7 or sp")
+}
+
+fn address_target(edit line: Line) -> u8 {
+  accept_register(edit line, "a", stack_register) else fail line.expected("a0 to a7")
+}
+
 // Reads `5`, `r1`, `r1 + 5` or `r1 - 5` into c and the constant.
 fn value(edit line: Line) -> Fields {
   c = accept_source(edit line) else return Fields { c: zero_register, constant: signed(edit line) }
-  Fields {
-    c,
-    constant: if line.starts_with("-") or line.accept("+") { signed(edit line) } else { 0 },
-  }
+  Fields { c, constant: if has_addend(edit line) { signed(edit line) } else { 0 } }
 }
+
+// A minus sign is left to be read with its number.
+fn has_addend(edit line: Line) -> Bool { line.starts_with("-") or line.accept("+") }
 
 fn signed(edit line: Line) -> u32 { u32.wrap(line.integer(i32.min_value(), i32.max_value())) }

@@ -1,29 +1,41 @@
 // Runs the instructions of one code segment.
 
 import ./fault { Reason }
-import ./instruction { Instruction, Operands, Source, zero_register }
+import ./instruction {
+  Instruction, Operands, Source, Target, Transfer, stack_register, zero_register,
+}
+import ./memory { Memory, Width }
+import ./program { Location, Ring }
+import ./segments { Address, Descriptor, Pointer }
 
 pub data Core {
   // The position of the next instruction in the current code segment.
   next: u32,
   numbers: [Int; zero_register + 1] = [0; zero_register + 1],
+  pointers: [Pointer; stack_register + 1],
+  memory: Memory,
 }
+
+// What the running code can't change.
+pub data Context { descriptors: [Descriptor], ring: Ring }
 
 // An instruction that the core leaves to the machine. The core stays at that instruction.
 pub type Exit = halt(Int)
 
 // Runs until an exit or a fault. Returns none if the steps are used up first.
-pub fn Core.run(edit self, code: [Instruction], edit steps_left: Size) -> Exit? fails Reason {
+pub fn Core.run(edit self, code: [Instruction], context: Context, edit steps_left: Size) -> Exit?
+    fails Reason {
   while steps_left > 0 {
     instruction = code.get(@next) else fail :past_end_of_code
-    if @execute(instruction) is some(exit) { return exit }
+    if @execute(instruction, context) is some(exit) { return exit }
     steps_left -= 1
   }
 
   none
 }
 
-inline fn Core.execute(edit self, instruction: Instruction) -> Exit? fails Reason {
+inline fn Core.execute(edit self, instruction: Instruction, context: Context) -> Exit?
+    fails Reason {
   var next = @next + 1
   match instruction {
     :invalid => fail :bad_instruction
@@ -49,6 +61,34 @@ inline fn Core.execute(edit self, instruction: Instruction) -> Exit? fails Reaso
     :if_not_less(op) => if @numbers[op.left] >= @numbers[op.right] { next = op.destination }
     :if_below(op) => if @unsigned(op.left) < @unsigned(op.right) { next = op.destination }
     :if_not_below(op) => if @unsigned(op.left) >= @unsigned(op.right) { next = op.destination }
+
+    :load8(op) => @load(op, 1)
+    :load16(op) => @load(op, 2)
+    :load32(op) => @load(op, 4)
+    :load64(op) => @load(op, 8)
+    :store8(op) => @store(op, 1)
+    :store16(op) => @store(op, 2)
+    :store32(op) => @store(op, 4)
+    :store64(op) => @store(op, 8)
+
+    :load_address(op) => {
+      address = @memory.load_address(@pointers[op.base], @offset_of(op))
+      @pointers[op.register] = Pointer(context.descriptors, address)
+    }
+    :store_address(op) => {
+      @memory.store_address(@pointers[op.base], @offset_of(op), @pointers[op.register].address)
+    }
+    :make_address(target, Location { segment, offset }) => {
+      if segment >= context.descriptors.size { fail :no_such_segment(segment) }
+      address = Address { segment, offset, trust: context.ring }
+      @pointers[target] = Pointer(context.descriptors, address)
+    }
+    :move_address(op) => {
+      offset = u32.of(@offset_of(op)) else fail :offset_out_of_range(@offset_of(op))
+      @pointers[op.register] = @pointers[op.base]
+      @pointers[op.register].move_to(offset)
+    }
+    :trust(target, source) => @numbers[target] = @pointers[source].address.trust
   }
 
   @next = next
@@ -64,3 +104,17 @@ fn Core.second_operand(self, operands: Operands) -> Int {
 }
 
 fn Core.unsigned(self, source: Source) -> u64 { u64.wrap(@numbers[source]) }
+
+inline fn Core.load(edit self, transfer: Transfer<Target>, width: Width) fails Reason {
+  @numbers[transfer.register] = @memory.load(@pointers[transfer.base], @offset_of(transfer), width)
+}
+
+inline fn Core.store(edit self, transfer: Transfer<Source>, width: Width) fails Reason {
+  @memory.store(@pointers[transfer.base], @offset_of(transfer), width, @numbers[transfer.register])
+}
+
+// The sum wraps like the processor's other arithmetic, and it's the result that is checked.
+fn Core.offset_of<Register>(self, transfer: Transfer<Register>) -> Int {
+  start = Int(@pointers[transfer.base].address.offset) + transfer.constant
+  start +% @numbers[transfer.index]
+}

@@ -5,4 +5,19 @@ import ./program { Location, Ring }
 // The instruction at `location` was refused, and has changed nothing.
 pub data Fault { reason: Reason, ring: Ring, location: Location }
 
-pub type Reason = bad_instruction | past_end_of_code | divide_by_zero
+pub type Reason =
+  | bad_instruction
+  | past_end_of_code
+  | divide_by_zero
+  | no_such_segment(u16)
+  // An address would have had this offset, which doesn't fit in 32 unsigned bits.
+  | offset_out_of_range(Int)
+  | refused(Refusal, Access)
+
+pub type Mode = read | write
+
+// An attempt to use some bytes of a segment, with the rights of the ring `trust`.
+pub data Access { mode: Mode, segment: u16, offset: Int, size: Int, trust: Ring }
+
+// If several of these apply, the first is reported.
+pub type Refusal = read_only | too_little_trust | past_limit | misaligned | not_an_address

@@ -1,7 +1,7 @@
 // The instruction set. Each instruction is eight bytes: an opcode, the fields a, b and c, and a
 // little-endian constant of 32 bits. A field that an instruction doesn't use is ignored.
 
-import ./program { word_size }
+import ./program { Location, word_size }
 
 // The number registers are r0 to r15. One more, which can't be written, always holds 0.
 pub const zero_register = 16
@@ -9,13 +9,26 @@ pub const zero_register = 16
 pub type Target = u8 where it < zero_register
 pub type Source = u8 where it <= zero_register
 
+// The address registers are a0 to a7. One more, sp, has the top of the current ring's stack, and
+// can't be an instruction's target.
+pub const stack_register = 8
+
+pub type AddressTarget = u8 where it < stack_register
+pub type AddressSource = u8 where it <= stack_register
+
 // How an instruction's operands are written, and which fields they go in.
 pub type Shape =
-  | source      // a
-  | arithmetic  // a, b, c + constant
-  | move        // a, c + constant
-  | jump        // constant
-  | branch      // a, b, constant
+  | source         // a
+  | arithmetic     // a, b, c + constant
+  | move           // a, c + constant
+  | jump           // constant
+  | branch         // a, b, constant
+  | load           // a, [b + c + constant]
+  | store          // a, [b + c + constant]
+  | load_address   // a, [b + c + constant]
+  | store_address  // a, [b + c + constant]
+  | location       // a, the constant as an offset in segment b + 256c
+  | trust          // a, b
 
 pub table Opcode | byte: u8 | mnemonic: Str | shape: Shape {
   halt           | 0x01     | "halt"        | :source
@@ -38,6 +51,19 @@ pub table Opcode | byte: u8 | mnemonic: Str | shape: Shape {
   if_not_less    | 0x24     | "bge"         | :branch
   if_below       | 0x25     | "bltu"        | :branch
   if_not_below   | 0x26     | "bgeu"        | :branch
+  load8          | 0x30     | "load8"       | :load
+  load16         | 0x31     | "load16"      | :load
+  load32         | 0x32     | "load32"      | :load
+  load64         | 0x33     | "load64"      | :load
+  store8         | 0x34     | "store8"      | :store
+  store16        | 0x35     | "store16"     | :store
+  store32        | 0x36     | "store32"     | :store
+  store64        | 0x37     | "store64"     | :store
+  load_address   | 0x38     | "loada"       | :load_address
+  store_address  | 0x39     | "storea"      | :store_address
+  make_address   | 0x3a     | "addr"        | :location
+  move_address   | 0x3b     | "lea"         | :load_address
+  trust          | 0x3c     | "trust"       | :trust
 }
 
 const opcode_of_byte = List.filled_by(256, byte => find_opcode(u8(byte)))
@@ -49,6 +75,14 @@ pub data Operands { target: Target, left: Source, right: Source, constant: i32 }
 
 // A decoded destination counts instructions from the start of the segment, and not bytes.
 pub data Branch { left: Source, right: Source, destination: u32 }
+
+// A register, and the place in memory at `base + index + constant`.
+pub data Transfer<Register> {
+  register: Register,
+  base: AddressSource,
+  index: Source,
+  constant: i32,
+}
 
 // The cases aren't nested, so that running one takes a single dispatch.
 pub type Instruction =
@@ -72,6 +106,19 @@ pub type Instruction =
   | if_not_less(Branch)
   | if_below(Branch)
   | if_not_below(Branch)
+  | load8(Transfer<Target>)
+  | load16(Transfer<Target>)
+  | load32(Transfer<Target>)
+  | load64(Transfer<Target>)
+  | store8(Transfer<Source>)
+  | store16(Transfer<Source>)
+  | store32(Transfer<Source>)
+  | store64(Transfer<Source>)
+  | load_address(Transfer<AddressTarget>)
+  | store_address(Transfer<AddressSource>)
+  | make_address(AddressTarget, Location)
+  | move_address(Transfer<AddressTarget>)
+  | trust(Target, AddressSource)
 
 pub data Fields { a: u8 = 0, b: u8 = 0, c: u8 = 0, constant: u32 = 0 }
 
@@ -116,6 +163,19 @@ fn decode(first_byte: u8, fields: Fields) -> Instruction? {
     :if_not_less => :if_not_less(try fields.branch())
     :if_below => :if_below(try fields.branch())
     :if_not_below => :if_not_below(try fields.branch())
+    :load8 => :load8(try fields.transfer(Target.of(fields.a)))
+    :load16 => :load16(try fields.transfer(Target.of(fields.a)))
+    :load32 => :load32(try fields.transfer(Target.of(fields.a)))
+    :load64 => :load64(try fields.transfer(Target.of(fields.a)))
+    :store8 => :store8(try fields.transfer(Source.of(fields.a)))
+    :store16 => :store16(try fields.transfer(Source.of(fields.a)))
+    :store32 => :store32(try fields.transfer(Source.of(fields.a)))
+    :store64 => :store64(try fields.transfer(Source.of(fields.a)))
+    :load_address => :load_address(try fields.transfer(AddressTarget.of(fields.a)))
+    :store_address => :store_address(try fields.transfer(AddressSource.of(fields.a)))
+    :make_address => :make_address(try AddressTarget.of(fields.a), fields.location())
+    :move_address => :move_address(try fields.transfer(AddressTarget.of(fields.a)))
+    :trust => :trust(try Target.of(fields.a), try AddressSource.of(fields.b))
   }
 }
 
@@ -130,6 +190,19 @@ fn Fields.operands(self) -> Operands? {
 
 fn Fields.branch(self) -> Branch? {
   Branch { left: try Source.of(@a), right: try Source.of(@b), destination: try @words() }
+}
+
+fn Fields.transfer<Register: Plain>(self, register: Register?) -> Transfer<Register>? {
+  Transfer {
+    register: try register,
+    base: try AddressSource.of(@b),
+    index: try Source.of(@c),
+    constant: i32.wrap(@constant),
+  }
+}
+
+fn Fields.location(self) -> Location {
+  Location { segment: u16(@c) << 8 | u16(@b), offset: @constant }
 }
 
 // Converts the constant from bytes to words.

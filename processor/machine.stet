@@ -1,14 +1,17 @@
 // The whole processor, as the package's users see it.
 
-import ./core { Core }
+import ./core { Context, Core }
 import ./fault { Fault }
-import ./instruction { Instruction, Source }
+import ./instruction { AddressSource, Instruction, Source, stack_register }
+import ./memory { Memory }
 import ./program { BadProgram, Location, Program, Ring, Segment, word_size }
+import ./segments { Address, Descriptor, Pointer }
 
 // Code can't be written, so it's decoded just once. Other segments have no instructions.
 type Code { ring: Ring, instructions: List<Instruction> }
 
 pub type Machine {
+  descriptors: List<Descriptor>,
   code: List<Code>,
   // The code segment that's running.
   segment: u16,
@@ -19,10 +22,18 @@ pub type Outcome = halted(Int) | faulted(Fault) | out_of_steps
 
 pub fn Machine.new(program: Program) -> Machine fails BadProgram {
   program.validate()
+  descriptors = segments.lay_out(program.segments)
+  memory = Memory(descriptors, program.segments)
+  stack = empty_stack(descriptors, descriptors[program.start.segment].ring)
   Machine {
+    descriptors,
     code: program.segments.map(code_of),
     segment: program.start.segment,
-    core: Core { next: program.start.offset / word_size },
+    core: Core {
+      next: program.start.offset / word_size,
+      pointers: [stack; stack_register + 1],
+      memory,
+    },
   }
 }
 
@@ -33,11 +44,23 @@ fn code_of(segment: Segment) -> Code {
   Code { ring: segment.ring, instructions: instruction.decode_all(bytes) }
 }
 
+// A stack grows down from its limit.
+fn empty_stack(descriptors: [Descriptor], ring: Ring) -> Pointer {
+  segment = descriptors.find_where(each => each.kind is :stack and each.ring == ring)
+    else panic("a ring that has code has a stack")
+  Pointer(descriptors, Address {
+    segment: u16(segment),
+    offset: descriptors[segment].limit,
+    trust: ring,
+  })
+}
+
 // Runs at most `max_steps` instructions. After `:out_of_steps`, another run carries on from there.
 // The machine stays at an instruction that halts or faults, so another run gives the same outcome.
 pub fn Machine.run(edit self, max_steps: Size) -> Outcome {
   var steps_left = max_steps
-  exit = @core.run(@code[@segment].instructions, edit steps_left) catch reason {
+  context = Context { descriptors: @descriptors, ring: @ring() }
+  exit = @core.run(@code[@segment].instructions, context, edit steps_left) catch reason {
     return :faulted(Fault { reason, ring: @ring(), location: @location() })
   }
 
@@ -55,3 +78,13 @@ pub fn Machine.location(self) -> Location {
 }
 
 pub fn Machine.number(self, register: Source) -> Int { @core.numbers[register] }
+
+pub fn Machine.address(self, register: AddressSource) -> Address {
+  @core.pointers[register].address
+}
+
+// Returns all of a segment's bytes, whatever its ring, or none if there's no such segment.
+pub fn Machine.bytes(self, segment: Int) -> [u8]? {
+  descriptor = try @descriptors.get(segment)
+  @core.memory.bytes[descriptor.base..descriptor.base + descriptor.limit]
+}

@@ -1,0 +1,77 @@
+// The segment table, and the address registers that keep its details ready.
+
+import ./fault { Access, Mode, Refusal }
+import ./program { Kind, Ring, Segment, word_size }
+
+// `trust` is the least trusted ring that has held the address. Each access through it has the
+// rights of that ring, whichever ring is running.
+pub data Address { segment: u16, offset: u32, trust: Ring }
+
+// An entry in the segment table. Its bytes begin at `base` in the machine's memory.
+pub data Descriptor { base: Size, limit: u32, kind: Kind, ring: Ring, readers: Ring }
+
+// Places the segments one after another, each at a whole word.
+pub fn lay_out(segments: [Segment]) -> List<Descriptor> {
+  var descriptors = List<Descriptor>()
+  for Segment { limit, kind, ring, readers, .. } in segments {
+    descriptors.push(Descriptor { base: memory_size(descriptors), limit, kind, ring, readers })
+  }
+
+  descriptors
+}
+
+pub fn memory_size(descriptors: [Descriptor]) -> Size {
+  last = descriptors.last() else return 0
+  (last.base + last.limit).round_up(word_size)
+}
+
+// This is below 0 so that even an empty range is refused.
+const no_access = -1
+
+type Limit = Int where no_access <= it <= 0xffff_ffff
+
+// What an address register holds. The rights are worked out as it's loaded and folded into the two
+// limits, so an access tests one limit and never looks at the table.
+pub type Pointer {
+  pub readonly address: Address,
+  base: Size,
+  read_limit: Limit,
+  write_limit: Limit,
+  kind: Kind,
+}
+
+pub fn Pointer.new(descriptors: [Descriptor], address: Address) -> Pointer {
+  Descriptor { base, limit, kind, ring, readers } = descriptors[address.segment]
+  Pointer {
+    address,
+    base,
+    read_limit: if address.trust <= max(ring, readers) { limit } else { no_access },
+    write_limit: if address.trust <= ring and kind.is_writable { limit } else { no_access },
+    kind,
+  }
+}
+
+// Another offset in the same segment needs no new details.
+pub fn Pointer.move_to(edit self, offset: u32) { @address.offset = offset }
+
+// Returns where the `size` bytes at `offset` in the segment are in memory, if they may be used.
+pub inline fn Pointer.locate(self, mode: Mode, offset: Int, size: Int) -> Size? {
+  if size >= 0 and 0 <= offset <= @limit(mode) - size { @base + offset } else { none }
+}
+
+fn Pointer.limit(self, mode: Mode) -> Limit {
+  match mode {
+    :read => @read_limit
+    :write => @write_limit
+  }
+}
+
+// Says why `locate` returned none.
+pub fn Pointer.refusal(self, mode: Mode) -> Refusal {
+  if mode is :write and not @kind.is_writable { return :read_only }
+  if @limit(mode) == no_access { :too_little_trust } else { :past_limit }
+}
+
+pub fn Pointer.access(self, mode: Mode, offset: Int, size: Int) -> Access {
+  Access { mode, segment: @address.segment, offset, size, trust: @address.trust }
+}
