@@ -24,6 +24,7 @@ pub type Outcome = machine.Outcome
 pub type Address = segments.Address
 pub type NumberRegister = instruction.Source
 pub type AddressRegister = instruction.AddressSource
+pub const stack_register = instruction.stack_register
 
 // What went wrong.
 pub type Fault = fault.Fault

@@ -1,12 +1,18 @@
 // Reads an instruction's operands into its fields.
 
 import ../processor/instruction { Fields, Shape, stack_register, zero_register }
+import ../processor/program { word_size }
 import ./line { Line }
 import ./names { Names }
 
 // `segment` is the one that the instruction is in.
 pub fn read_fields(edit line: Line, shape: Shape, names: Names, segment: u16) -> Fields {
   match shape {
+    :bare => Fields {}
+    :target => Fields { a: target(edit line) }
+    :address_source => Fields { a: address_source(edit line) }
+    :address_target => Fields { a: address_target(edit line) }
+    :size => Fields { constant: whole_words(edit line) }
     :source => Fields { a: source(edit line) }
     :arithmetic => {
       a = before_comma(edit line, target)
@@ -97,3 +103,9 @@ fn value(edit line: Line) -> Fields {
 fn has_addend(edit line: Line) -> Bool { line.starts_with("-") or line.accept("+") }
 
 fn signed(edit line: Line) -> u32 { u32.wrap(line.integer(i32.min_value(), i32.max_value())) }
+
+fn whole_words(edit line: Line) -> u32 {
+  size = line.unsigned()
+  if size % word_size != 0 { fail line.error("{size} isn't a multiple of {word_size}") }
+  size
+}

@@ -5,7 +5,7 @@ import ./instruction {
   Instruction, Operands, Source, Target, Transfer, stack_register, zero_register,
 }
 import ./memory { Memory, Width }
-import ./program { Location, Ring }
+import ./program { Location, Ring, word_size }
 import ./segments { Address, Descriptor, Pointer }
 
 pub data Core {
@@ -14,10 +14,12 @@ pub data Core {
   numbers: [Int; zero_register + 1] = [0; zero_register + 1],
   pointers: [Pointer; stack_register + 1],
   memory: Memory,
+  // Return addresses are kept out of memory, so that no store or stray argument can redirect one.
+  returns: List<u32> = [],
 }
 
 // What the running code can't change.
-pub data Context { descriptors: [Descriptor], ring: Ring }
+pub data Context { descriptors: [Descriptor], ring: Ring, max_call_depth: Size }
 
 // An instruction that the core leaves to the machine. The core stays at that instruction.
 pub type Exit = halt(Int)
@@ -89,6 +91,37 @@ inline fn Core.execute(edit self, instruction: Instruction, context: Context) ->
       @pointers[op.register].move_to(offset)
     }
     :trust(target, source) => @numbers[target] = @pointers[source].address.trust
+
+    :push(source) => {
+      top = @top_after_pushing(1)
+      @memory.store(@pointers[stack_register], top, word_size, @numbers[source])
+      @set_top(top)
+    }
+    :pop(target) => {
+      top = @top_after_popping(1)
+      @numbers[target] = @memory.load(@pointers[stack_register], @top(), word_size)
+      @set_top(top)
+    }
+    :push_address(source) => {
+      top = @top_after_pushing(1)
+      @memory.store_address(@pointers[stack_register], top, @pointers[source].address)
+      @set_top(top)
+    }
+    :pop_address(target) => {
+      top = @top_after_popping(1)
+      address = @memory.load_address(@pointers[stack_register], @top())
+      @pointers[target] = Pointer(context.descriptors, address)
+      @set_top(top)
+    }
+    :reserve_words(count) => @set_top(@top_after_pushing(count))
+    :release_words(count) => @set_top(@top_after_popping(count))
+
+    :call(destination) => {
+      if @returns.size >= context.max_call_depth { fail :calls_too_deep }
+      @returns.push(next)
+      next = destination
+    }
+    :leave => next = @returns.pop() else fail :nothing_to_return_to
   }
 
   @next = next
@@ -117,4 +150,20 @@ inline fn Core.store(edit self, transfer: Transfer<Source>, width: Width) fails 
 fn Core.offset_of<Register>(self, transfer: Transfer<Register>) -> Int {
   start = Int(@pointers[transfer.base].address.offset) + transfer.constant
   start +% @numbers[transfer.index]
+}
+
+// The offset of the last word that was pushed. A stack grows down from its limit.
+fn Core.top(self) -> u32 { @pointers[stack_register].address.offset }
+
+fn Core.set_top(edit self, top: u32) { @pointers[stack_register].move_to(top) }
+
+inline fn Core.top_after_pushing(self, words: u32) -> u32 fails Reason {
+  u32.of(Int(@top()) - Int(words) * word_size)
+    else fail :stack_overflow(@pointers[stack_register].address.trust)
+}
+
+inline fn Core.top_after_popping(self, words: u32) -> u32 fails Reason {
+  size = Int(words) * word_size
+  if @pointers[stack_register].locate(:read, @top(), size) is none { fail :stack_underflow }
+  u32(size + @top())
 }

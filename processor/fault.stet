@@ -13,6 +13,11 @@ pub type Reason =
   // An address would have had this offset, which doesn't fit in 32 unsigned bits.
   | offset_out_of_range(Int)
   | refused(Refusal, Access)
+  | stack_overflow(Ring)
+  | stack_underflow
+  // The call would pass the program's `max_call_depth`.
+  | calls_too_deep
+  | nothing_to_return_to
 
 pub type Mode = read | write
 

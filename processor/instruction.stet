@@ -18,17 +18,22 @@ pub type AddressSource = u8 where it <= stack_register
 
 // How an instruction's operands are written, and which fields they go in.
 pub type Shape =
-  | source         // a
-  | arithmetic     // a, b, c + constant
-  | move           // a, c + constant
-  | jump           // constant
-  | branch         // a, b, constant
-  | load           // a, [b + c + constant]
-  | store          // a, [b + c + constant]
-  | load_address   // a, [b + c + constant]
-  | store_address  // a, [b + c + constant]
-  | location       // a, the constant as an offset in segment b + 256c
-  | trust          // a, b
+  | bare
+  | target          // a
+  | address_source  // a
+  | address_target  // a
+  | size            // constant
+  | source          // a
+  | arithmetic      // a, b, c + constant
+  | move            // a, c + constant
+  | jump            // constant
+  | branch          // a, b, constant
+  | load            // a, [b + c + constant]
+  | store           // a, [b + c + constant]
+  | load_address    // a, [b + c + constant]
+  | store_address   // a, [b + c + constant]
+  | location        // a, the constant as an offset in segment b + 256c
+  | trust           // a, b
 
 pub table Opcode | byte: u8 | mnemonic: Str | shape: Shape {
   halt           | 0x01     | "halt"        | :source
@@ -64,6 +69,14 @@ pub table Opcode | byte: u8 | mnemonic: Str | shape: Shape {
   make_address   | 0x3a     | "addr"        | :location
   move_address   | 0x3b     | "lea"         | :load_address
   trust          | 0x3c     | "trust"       | :trust
+  push           | 0x40     | "push"        | :source
+  pop            | 0x41     | "pop"         | :target
+  push_address   | 0x42     | "pusha"       | :address_source
+  pop_address    | 0x43     | "popa"        | :address_target
+  reserve        | 0x44     | "reserve"     | :size
+  release        | 0x45     | "release"     | :size
+  call           | 0x50     | "call"        | :jump
+  leave          | 0x51     | "ret"         | :bare
 }
 
 const opcode_of_byte = List.filled_by(256, byte => find_opcode(u8(byte)))
@@ -119,6 +132,14 @@ pub type Instruction =
   | make_address(AddressTarget, Location)
   | move_address(Transfer<AddressTarget>)
   | trust(Target, AddressSource)
+  | push(Source)
+  | pop(Target)
+  | push_address(AddressSource)
+  | pop_address(AddressTarget)
+  | reserve_words(u32)
+  | release_words(u32)
+  | call(u32)
+  | leave
 
 pub data Fields { a: u8 = 0, b: u8 = 0, c: u8 = 0, constant: u32 = 0 }
 
@@ -176,6 +197,14 @@ fn decode(first_byte: u8, fields: Fields) -> Instruction? {
     :make_address => :make_address(try AddressTarget.of(fields.a), fields.location())
     :move_address => :move_address(try fields.transfer(AddressTarget.of(fields.a)))
     :trust => :trust(try Target.of(fields.a), try AddressSource.of(fields.b))
+    :push => :push(try Source.of(fields.a))
+    :pop => :pop(try Target.of(fields.a))
+    :push_address => :push_address(try AddressSource.of(fields.a))
+    :pop_address => :pop_address(try AddressTarget.of(fields.a))
+    :reserve => :reserve_words(try fields.words())
+    :release => :release_words(try fields.words())
+    :call => :call(try fields.words())
+    :leave => :leave
   }
 }
 

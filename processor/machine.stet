@@ -13,6 +13,7 @@ type Code { ring: Ring, instructions: List<Instruction> }
 pub type Machine {
   descriptors: List<Descriptor>,
   code: List<Code>,
+  max_call_depth: Size,
   // The code segment that's running.
   segment: u16,
   core: Core,
@@ -28,6 +29,7 @@ pub fn Machine.new(program: Program) -> Machine fails BadProgram {
   Machine {
     descriptors,
     code: program.segments.map(code_of),
+    max_call_depth: program.max_call_depth,
     segment: program.start.segment,
     core: Core {
       next: program.start.offset / word_size,
@@ -44,7 +46,6 @@ fn code_of(segment: Segment) -> Code {
   Code { ring: segment.ring, instructions: instruction.decode_all(bytes) }
 }
 
-// A stack grows down from its limit.
 fn empty_stack(descriptors: [Descriptor], ring: Ring) -> Pointer {
   segment = descriptors.find_where(each => each.kind is :stack and each.ring == ring)
     else panic("a ring that has code has a stack")
@@ -59,7 +60,7 @@ fn empty_stack(descriptors: [Descriptor], ring: Ring) -> Pointer {
 // The machine stays at an instruction that halts or faults, so another run gives the same outcome.
 pub fn Machine.run(edit self, max_steps: Size) -> Outcome {
   var steps_left = max_steps
-  context = Context { descriptors: @descriptors, ring: @ring() }
+  context = Context { descriptors: @descriptors, ring: @ring(), max_call_depth: @max_call_depth }
   exit = @core.run(@code[@segment].instructions, context, edit steps_left) catch reason {
     return :faulted(Fault { reason, ring: @ring(), location: @location() })
   }

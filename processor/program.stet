@@ -31,7 +31,12 @@ pub data Segment {
 // A segment's number is its position in the program's list, and an offset counts bytes.
 pub data Location { segment: u16, offset: u32 }
 
-pub data Program { segments: List<Segment>, start: Location }
+pub data Program {
+  segments: List<Segment>,
+  start: Location,
+  // How many return addresses the processor can hold.
+  max_call_depth: Size = 65_536,
+}
 
 // Why no machine can be made from a program. A Text is the name of what's at fault.
 pub type BadProgram =

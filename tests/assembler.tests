@@ -61,6 +61,8 @@ test problem_in {
   "words -0x8000000000000000" => "no error"
   "bytes 256"                 => "expected a number from 0 to 255, but found `256`"
   "bytes \"open"              => "the closing quote is missing"
+  "reserve 12"                => "12 isn't a multiple of 8"
+  "popa sp"                   => "expected a0 to a7, but found `sp`"
   "jump away"                 => "the segment has no label named away"
   "twice: twice:"             => "this segment already has a label named twice"
   "code app ring 0"           => "there's already a segment named app"
