@@ -16,6 +16,10 @@ pub type Segment = program.Segment
 pub type Kind = program.Kind
 pub type Ring = program.Ring
 pub type Location = program.Location
+pub type Gate = program.Gate
+pub type Parameter = program.Parameter
+pub type Mode = program.Mode
+pub type Length = program.Length
 pub type BadProgram = program.BadProgram
 
 // Running it.
@@ -31,7 +35,7 @@ pub type Fault = fault.Fault
 pub type Reason = fault.Reason
 pub type Refusal = fault.Refusal
 pub type Access = fault.Access
-pub type Mode = fault.Mode
+
 pub type BadAssembly = line.BadAssembly
 
 // Turns assembly text into a program.

@@ -2,16 +2,18 @@
 // the second reads the lines that use those names.
 
 import ../processor/instruction { Opcode }
-import ../processor/program { Kind, Location, Program, Segment, word_size }
+import ../processor/program { Gate, Kind, Location, Program, Segment, word_size }
+import ./gate_line
 import ./line { BadAssembly, Line }
 import ./names { Names }
 import ./operands
 
 // What the second pass has to read from the rest of a line.
-type Deferred = instruction(Opcode, Location) | start
+type Deferred = instruction(Opcode, Location) | gate(Text) | start
 
 type Assembler {
   segments: List<Segment> = [],
+  gates: List<Gate> = [],
   start: Location? = none,
   names: Names = Names(),
   // The segment that's being filled.
@@ -37,7 +39,7 @@ pub fn assemble(source: Str) -> Program fails BadAssembly {
 
   start = assembler.start
     else fail BadAssembly { line: lines.size + 1, problem: "there's no `start` line" }
-  Program { segments: assembler.segments, start }
+  Program { segments: assembler.segments, gates: assembler.gates, start }
 }
 
 fn Assembler.lay_out(edit self, edit line: Line) -> Deferred? {
@@ -53,6 +55,11 @@ fn Assembler.lay_out(edit self, edit line: Line) -> Deferred? {
 fn Assembler.lay_out_statement(edit self, word: Str, edit line: Line) -> Deferred? {
   match word {
     "start" => return :start
+    "gate" => {
+      name = line.name()
+      @names.add_gate(line, name)
+      return :gate(name)
+    }
     "bytes" => @append_items(edit line, read_bytes)
     "words" => @append_items(edit line, read_word)
     "zeros" => @append_zeros(line, line.unsigned())
@@ -81,6 +88,7 @@ fn Assembler.complete(edit self, deferred: Deferred, edit line: Line) {
         instruction.encode(opcode, fields)
       )
     }
+    :gate(name) => @gates.push(gate_line.read_gate(edit line, name, @names))
     :start => {
       if @start is not none { fail line.error("there's already a `start` line") }
       @start = @names.read_location(edit line)

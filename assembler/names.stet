@@ -7,6 +7,7 @@ pub type Names {
   segments: Map<Text, u16> = Map(),
   // Each segment has its own labels, which give offsets in it.
   labels: Map<(u16, Text), u32> = Map(),
+  gates: Map<Text, u32> = Map(),
 }
 
 pub fn Names.new() -> Names { Names {} }
@@ -25,6 +26,16 @@ pub fn Names.add_label(edit self, line: Line, name: Text, location: Location) {
   }
 
   @labels[key] = location.offset
+}
+
+pub fn Names.add_gate(edit self, line: Line, name: Str) {
+  if @gates.has(name) { fail line.error("there's already a gate named {name}") }
+  @gates[name] = u32.of(@gates.size) else fail line.error("there are too many gates")
+}
+
+pub fn Names.read_gate(self, edit line: Line) -> u32 {
+  name = line.name()
+  @gates.get(name) else fail line.error("there's no gate named {name}")
 }
 
 // Reads a label of the given segment, and returns its offset.

@@ -39,6 +39,7 @@ pub fn read_fields(edit line: Line, shape: Shape, names: Names, segment: u16) ->
       [b, c] = location.segment.le_bytes()
       Fields { a, b, c, constant: location.offset }
     }
+    :gate => Fields { constant: names.read_gate(edit line) }
     :trust => {
       a = before_comma(edit line, target)
       Fields { a, b: address_source(edit line) }

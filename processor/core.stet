@@ -1,4 +1,4 @@
-// Runs the instructions of one code segment.
+// Runs the instructions of one code segment. Nothing here can change the segment or the ring.
 
 import ./fault { Reason }
 import ./instruction {
@@ -19,10 +19,16 @@ pub data Core {
 }
 
 // What the running code can't change.
-pub data Context { descriptors: [Descriptor], ring: Ring, max_call_depth: Size }
+pub data Context {
+  descriptors: [Descriptor],
+  ring: Ring,
+  // How many of the return addresses are from before the last gate call.
+  outer_returns: Size,
+  max_returns: Int,
+}
 
 // An instruction that the core leaves to the machine. The core stays at that instruction.
-pub type Exit = halt(Int)
+pub type Exit = halt(Int) | enter(u32) | leave
 
 // Runs until an exit or a fault. Returns none if the steps are used up first.
 pub fn Core.run(edit self, code: [Instruction], context: Context, edit steps_left: Size) -> Exit?
@@ -117,11 +123,15 @@ inline fn Core.execute(edit self, instruction: Instruction, context: Context) ->
     :release_words(count) => @set_top(@top_after_popping(count))
 
     :call(destination) => {
-      if @returns.size >= context.max_call_depth { fail :calls_too_deep }
+      if @returns.size >= context.max_returns { fail :calls_too_deep }
       @returns.push(next)
       next = destination
     }
-    :leave => next = @returns.pop() else fail :nothing_to_return_to
+    :leave => {
+      if @returns.size <= context.outer_returns { return :leave }
+      next = @returns.remove(@returns.size - 1)
+    }
+    :enter(gate) => return :enter(gate)
   }
 
   @next = next
@@ -152,18 +162,16 @@ fn Core.offset_of<Register>(self, transfer: Transfer<Register>) -> Int {
   start +% @numbers[transfer.index]
 }
 
-// The offset of the last word that was pushed. A stack grows down from its limit.
+// The offset of the last word that was pushed.
 fn Core.top(self) -> u32 { @pointers[stack_register].address.offset }
 
 fn Core.set_top(edit self, top: u32) { @pointers[stack_register].move_to(top) }
 
-inline fn Core.top_after_pushing(self, words: u32) -> u32 fails Reason {
-  u32.of(Int(@top()) - Int(words) * word_size)
-    else fail :stack_overflow(@pointers[stack_register].address.trust)
+inline fn Core.top_after_pushing(self, words: Size) -> u32 fails Reason {
+  stack = @pointers[stack_register]
+  stack.top_after_pushing(words) else fail :stack_overflow(stack.address.trust)
 }
 
-inline fn Core.top_after_popping(self, words: u32) -> u32 fails Reason {
-  size = Int(words) * word_size
-  if @pointers[stack_register].locate(:read, @top(), size) is none { fail :stack_underflow }
-  u32(size + @top())
+inline fn Core.top_after_popping(self, words: Size) -> u32 fails Reason {
+  @pointers[stack_register].top_after_popping(words) else fail :stack_underflow
 }

@@ -1,6 +1,6 @@
 // What the processor reports when it refuses an instruction.
 
-import ./program { Location, Ring }
+import ./program { Location, Mode, Ring }
 
 // The instruction at `location` was refused, and has changed nothing.
 pub data Fault { reason: Reason, ring: Ring, location: Location }
@@ -18,8 +18,15 @@ pub type Reason =
   // The call would pass the program's `max_call_depth`.
   | calls_too_deep
   | nothing_to_return_to
-
-pub type Mode = read | write
+  // These three have the gate's number.
+  | no_such_gate(u32)
+  | gate_forbidden(u32)
+  | outward_call(u32)
+  | missing_arguments
+  // These three have the argument's position, from 0.
+  | expected_number(Size)
+  | expected_address(Size)
+  | argument_refused(Size, Refusal, Access)
 
 // An attempt to use some bytes of a segment, with the rights of the ring `trust`.
 pub data Access { mode: Mode, segment: u16, offset: Int, size: Int, trust: Ring }

@@ -34,6 +34,7 @@ pub type Shape =
   | store_address   // a, [b + c + constant]
   | location        // a, the constant as an offset in segment b + 256c
   | trust           // a, b
+  | gate            // constant
 
 pub table Opcode | byte: u8 | mnemonic: Str | shape: Shape {
   halt           | 0x01     | "halt"        | :source
@@ -77,6 +78,7 @@ pub table Opcode | byte: u8 | mnemonic: Str | shape: Shape {
   release        | 0x45     | "release"     | :size
   call           | 0x50     | "call"        | :jump
   leave          | 0x51     | "ret"         | :bare
+  enter          | 0x52     | "enter"       | :gate
 }
 
 const opcode_of_byte = List.filled_by(256, byte => find_opcode(u8(byte)))
@@ -140,6 +142,7 @@ pub type Instruction =
   | release_words(u32)
   | call(u32)
   | leave
+  | enter(u32)
 
 pub data Fields { a: u8 = 0, b: u8 = 0, c: u8 = 0, constant: u32 = 0 }
 
@@ -205,6 +208,7 @@ fn decode(first_byte: u8, fields: Fields) -> Instruction? {
     :release => :release_words(try fields.words())
     :call => :call(try fields.words())
     :leave => :leave
+    :enter => :enter(fields.constant)
   }
 }
 

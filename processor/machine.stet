@@ -1,7 +1,8 @@
 // The whole processor, as the package's users see it.
 
 import ./core { Context, Core }
-import ./fault { Fault }
+import ./fault { Fault, Reason }
+import ./gates { Arguments, ReadyGate }
 import ./instruction { AddressSource, Instruction, Source, stack_register }
 import ./memory { Memory }
 import ./program { BadProgram, Location, Program, Ring, Segment, word_size }
@@ -10,13 +11,19 @@ import ./segments { Address, Descriptor, Pointer }
 // Code can't be written, so it's decoded just once. Other segments have no instructions.
 type Code { ring: Ring, instructions: List<Instruction> }
 
+// What a gate call's return restores. `stack` is the caller's, without the arguments.
+type Caller { segment: u16, next: u32, stack: Pointer, returns: Size }
+
 pub type Machine {
   descriptors: List<Descriptor>,
   code: List<Code>,
+  gates: List<ReadyGate>,
   max_call_depth: Size,
   // The code segment that's running.
   segment: u16,
   core: Core,
+  // The gate calls that haven't returned, oldest first.
+  callers: List<Caller> = [],
 }
 
 pub type Outcome = halted(Int) | faulted(Fault) | out_of_steps
@@ -25,10 +32,11 @@ pub fn Machine.new(program: Program) -> Machine fails BadProgram {
   program.validate()
   descriptors = segments.lay_out(program.segments)
   memory = Memory(descriptors, program.segments)
-  stack = empty_stack(descriptors, descriptors[program.start.segment].ring)
+  stack = segments.empty_stack(descriptors, descriptors[program.start.segment].ring)
   Machine {
     descriptors,
     code: program.segments.map(code_of),
+    gates: program.gates.map(gate => ReadyGate(gate, descriptors)),
     max_call_depth: program.max_call_depth,
     segment: program.start.segment,
     core: Core {
@@ -46,28 +54,78 @@ fn code_of(segment: Segment) -> Code {
   Code { ring: segment.ring, instructions: instruction.decode_all(bytes) }
 }
 
-fn empty_stack(descriptors: [Descriptor], ring: Ring) -> Pointer {
-  segment = descriptors.find_where(each => each.kind is :stack and each.ring == ring)
-    else panic("a ring that has code has a stack")
-  Pointer(descriptors, Address {
-    segment: u16(segment),
-    offset: descriptors[segment].limit,
-    trust: ring,
-  })
-}
-
 // Runs at most `max_steps` instructions. After `:out_of_steps`, another run carries on from there.
 // The machine stays at an instruction that halts or faults, so another run gives the same outcome.
 pub fn Machine.run(edit self, max_steps: Size) -> Outcome {
+  @run_until_fault(max_steps) catch reason {
+    :faulted(Fault { reason, ring: @ring(), location: @location() })
+  }
+}
+
+fn Machine.run_until_fault(edit self, max_steps: Size) -> Outcome fails Reason {
   var steps_left = max_steps
-  context = Context { descriptors: @descriptors, ring: @ring(), max_call_depth: @max_call_depth }
-  exit = @core.run(@code[@segment].instructions, context, edit steps_left) catch reason {
-    return :faulted(Fault { reason, ring: @ring(), location: @location() })
+  loop {
+    context = Context {
+      descriptors: @descriptors,
+      ring: @ring(),
+      outer_returns: @callers.last()?.returns else 0,
+      max_returns: @max_call_depth - @callers.size,
+    }
+
+    match @core.run(@code[@segment].instructions, context, edit steps_left) {
+      none => return :out_of_steps
+      some(:halt(number)) => return :halted(number)
+      some(:enter(gate)) => @enter(gate)
+      some(:leave) => @leave()
+    }
+
+    steps_left -= 1
+  }
+}
+
+fn Machine.enter(edit self, number: u32) fails Reason {
+  gate = @gates.get(number) else fail :no_such_gate(number)
+  gate.check_caller(number, @ring())
+  if @callers.size + @core.returns.size >= @max_call_depth { fail :calls_too_deep }
+
+  count = gate.parameters.size
+  var stack = @core.pointers[stack_register]
+  end = stack.top_after_popping(count) else fail :missing_arguments
+  Arguments { memory: @core.memory, stack, end }.check(gate.parameters, @descriptors)
+
+  // No call goes outward, so an inner ring has no calls under way and its stack is free. Within a
+  // ring, the arguments are already where the entry expects them.
+  if gate.ring < @ring() {
+    var inner_stack = gate.empty_stack
+    inner_stack.move_to(inner_stack.top_after_pushing(count) else fail :stack_overflow(gate.ring))
+    @core.memory.copy_words(stack, inner_stack, count)
+    @core.pointers[stack_register] = inner_stack
   }
 
-  match exit {
-    some(:halt(number)) => :halted(number)
-    none => :out_of_steps
+  stack.move_to(end)
+  @callers.push(Caller {
+    segment: @segment,
+    next: @core.next + 1,
+    stack,
+    returns: @core.returns.size,
+  })
+
+  @segment = gate.entry.segment
+  @core.next = gate.entry.offset / word_size
+}
+
+fn Machine.leave(edit self) fails Reason {
+  caller = @callers.pop() else fail :nothing_to_return_to
+  @segment = caller.segment
+  @core.next = caller.next
+  @core.pointers[stack_register] = caller.stack
+
+  // An address that the inner ring leaves in a register mustn't lend its rights to the caller.
+  ring = @ring()
+  for edit pointer in @core.pointers {
+    if pointer.address.trust < ring {
+      pointer = Pointer(@descriptors, Address { ..pointer.address, trust: ring })
+    }
   }
 }
 

@@ -1,7 +1,7 @@
 // The bytes of all the segments, which a program can only reach through a Pointer.
 
-import ./fault { Mode, Reason }
-import ./program { Ring, Segment, word_size }
+import ./fault { Reason }
+import ./program { Mode, Ring, Segment, word_size }
 import ./segments { Address, Descriptor, Pointer }
 
 // Beside each word is a tag that no program can write. It has the trust of the address that's in
@@ -45,12 +45,18 @@ pub inline fn Memory.store(edit self, pointer: Pointer, offset: Int, width: Widt
   @tags[at / word_size] = none
 }
 
-// Whoever chose the pointer also chose which address is found there, so that address is trusted no
-// more than the pointer is.
+// Returns none if the word holds a number. Whoever chose the pointer also chose which address is
+// found there, so that address is trusted no more than the pointer is.
+pub inline fn Memory.find_address(self, pointer: Pointer, offset: Int) -> Address? fails Reason {
+  at = locate_aligned(pointer, :read, offset, word_size)
+  trust = max(try @tags[at / word_size], pointer.address.trust)
+  word = @bytes.load_le64(at)
+  Address { segment: u16.wrap(word >> 32), offset: u32.wrap(word), trust }
+}
+
 pub inline fn Memory.load_address(self, pointer: Pointer, offset: Int) -> Address fails Reason {
-  address = @address_at(locate_aligned(pointer, :read, offset, word_size))
+  @find_address(pointer, offset)
     else fail :refused(:not_an_address, pointer.access(:read, offset, word_size))
-  Address { ..address, trust: max(address.trust, pointer.address.trust) }
 }
 
 pub inline fn Memory.store_address(edit self, pointer: Pointer, offset: Int, address: Address)
@@ -60,20 +66,25 @@ pub inline fn Memory.store_address(edit self, pointer: Pointer, offset: Int, add
   @tags[at / word_size] = address.trust
 }
 
-pub fn Memory.address_at(self, at: Size) -> Address? {
-  word = @bytes.load_le64(at)
-  Address {
-    segment: u16.wrap(word >> 32),
-    offset: u32.wrap(word),
-    trust: try @tags[at / word_size],
+// Copies words between two stacks. An address loses trust just as it would if it were loaded.
+pub fn Memory.copy_words(edit self, from: Pointer, to: Pointer, count: Size) fails Reason {
+  source = locate(from, :read, from.address.offset, count * word_size) / word_size
+  target = locate(to, :write, to.address.offset, count * word_size) / word_size
+  for i in 0..count {
+    @bytes.store_le64((target + i) * word_size, @bytes.load_le64((source + i) * word_size))
+    @tags[target + i] = @tags[source + i].map(trust => max(trust, from.address.trust))
   }
+}
+
+inline fn locate(pointer: Pointer, mode: Mode, offset: Int, size: Int) -> Size fails Reason {
+  pointer.locate(mode, offset, size)
+    else fail :refused(pointer.refusal(mode), pointer.access(mode, offset, size))
 }
 
 // An aligned access stays inside one word, and so has one tag.
 inline fn locate_aligned(pointer: Pointer, mode: Mode, offset: Int, width: Width) -> Size
     fails Reason {
-  at = pointer.locate(mode, offset, width)
-    else fail :refused(pointer.refusal(mode), pointer.access(mode, offset, width))
+  at = locate(pointer, mode, offset, width)
   if offset % width != 0 {
     fail :refused(:misaligned, pointer.access(mode, offset, width))
   }

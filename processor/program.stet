@@ -1,4 +1,4 @@
-// What a machine is made from: its segments, and where it starts.
+// What a machine is made from: its segments, its gates, and where it starts.
 
 // The size in bytes of a register, of a slot on a stack and of an instruction.
 pub const word_size = 8
@@ -31,8 +31,25 @@ pub data Segment {
 // A segment's number is its position in the program's list, and an offset counts bytes.
 pub data Location { segment: u16, offset: u32 }
 
+pub type Mode = read | write
+
+// How many bytes an address has to be good for. `argument` has the position of a number parameter.
+pub type Length = fixed(u32) | argument(Size)
+
+pub type Parameter = number | address(Mode, Length)
+
+// The only way into another code segment. A gate's number is its position in the program's list.
+pub data Gate {
+  name: Text,
+  entry: Location,
+  // Rings out to this one may call it.
+  callers: Ring,
+  parameters: List<Parameter> = [],
+}
+
 pub data Program {
   segments: List<Segment>,
+  gates: List<Gate> = [],
   start: Location,
   // How many return addresses the processor can hold.
   max_call_depth: Size = 65_536,
@@ -46,6 +63,8 @@ pub type BadProgram =
   | no_stack(Ring)
   | several_stacks(Ring)
   | bad_start
+  | bad_entry(Text)
+  | bad_length(Text)
 
 BadProgram is Shown {
   fn text(self) -> Text {
@@ -56,6 +75,8 @@ BadProgram is Shown {
       :no_stack(ring) => "ring {ring} has code but no stack"
       :several_stacks(ring) => "ring {ring} has more than one stack"
       :bad_start => "the program doesn't start at an instruction"
+      :bad_entry(name) => "the entry of gate {name} isn't an instruction"
+      :bad_length(name) => "gate {name} takes a length from something other than a number parameter"
     }
   }
 }
@@ -86,6 +107,17 @@ pub fn Program.validate(self) fails BadProgram {
   }
 
   if not @has_instruction_at(@start) { fail :bad_start }
+  for gate in @gates {
+    if not @has_instruction_at(gate.entry) { fail :bad_entry(gate.name) }
+    if not gate.lengths_are_numbers() { fail :bad_length(gate.name) }
+  }
+}
+
+fn Gate.lengths_are_numbers(self) -> Bool {
+  @parameters.all(parameter => {
+    :address(_, :argument(index)) = parameter else return true
+    @parameters.get(index) is some(:number)
+  })
 }
 
 fn Program.has_instruction_at(self, location: Location) -> Bool {

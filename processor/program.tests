@@ -40,6 +40,16 @@ test "a program starts at an instruction" {
   expect Program { ..smallest(), start }.validate() fails :bad_start
 }
 
+test "a gate leads to an instruction, and takes each length from a number" {
+  var program = smallest()
+  program.gates = [Gate { name: "g", entry: Location { segment: 1, offset: 0 }, callers: 3 }]
+  expect program.validate() fails :bad_entry("g")
+  program.gates[0].entry = program.start
+  expect program.validate() succeeds
+  program.gates[0].parameters = [:address(:read, :argument(each(0, 2))), :number]
+  expect program.validate() fails :bad_length("g")
+}
+
 test "every segment needs a 16-bit number" {
   var program = smallest()
   empty = Segment { name: "", kind: :variables, ring: 3, limit: 0 }

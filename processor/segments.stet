@@ -1,7 +1,7 @@
 // The segment table, and the address registers that keep its details ready.
 
-import ./fault { Access, Mode, Refusal }
-import ./program { Kind, Ring, Segment, word_size }
+import ./fault { Access, Refusal }
+import ./program { Kind, Mode, Ring, Segment, word_size }
 
 // `trust` is the least trusted ring that has held the address. Each access through it has the
 // rights of that ring, whichever ring is running.
@@ -51,8 +51,28 @@ pub fn Pointer.new(descriptors: [Descriptor], address: Address) -> Pointer {
   }
 }
 
+pub fn empty_stack(descriptors: [Descriptor], ring: Ring) -> Pointer {
+  segment = descriptors.find_where(each => each.kind is :stack and each.ring == ring)
+    else panic("a ring that has code has a stack")
+  Pointer(descriptors, Address {
+    segment: u16(segment),
+    offset: descriptors[segment].limit,
+    trust: ring,
+  })
+}
+
 // Another offset in the same segment needs no new details.
 pub fn Pointer.move_to(edit self, offset: u32) { @address.offset = offset }
+
+// A stack grows down from its limit. These return none if it hasn't the room, or the words.
+pub fn Pointer.top_after_pushing(self, words: Size) -> u32? {
+  u32.of(Int(@address.offset) - words * word_size)
+}
+
+pub fn Pointer.top_after_popping(self, words: Size) -> u32? {
+  top = Int(@address.offset) + words * word_size
+  if top <= @read_limit { u32(top) } else { none }
+}
 
 // Returns where the `size` bytes at `offset` in the segment are in memory, if they may be used.
 pub inline fn Pointer.locate(self, mode: Mode, offset: Int, size: Int) -> Size? {

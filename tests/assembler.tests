@@ -1,4 +1,4 @@
-import rings { Location, Segment }
+import rings { Gate, Location, Segment }
 
 test "segments, labels and data are laid out in order" {
   program = rings.assemble("""
@@ -33,6 +33,25 @@ test "segments, labels and data are laid out in order" {
   expect code[16..] == [0x22, 1, 16, 0, 0, 0, 0, 0]
 }
 
+test "a gate declares its parameters" {
+  program = rings.assemble("""
+    gate fill(buffer: write size, size, pattern: read 4) at kernel.fill callers 2
+    code kernel ring 0
+      ret
+    fill: ret
+    start kernel
+    """)
+
+  expect program.gates == [
+    Gate {
+      name: "fill",
+      entry: Location { segment: 0, offset: 8 },
+      callers: 2,
+      parameters: [:address(:write, :argument(1)), :number, :address(:read, :fixed(4))],
+    },
+  ]
+}
+
 fn error_in(source: Str) -> Text {
   _ = rings.assemble(source) catch error { return "{error}" }
   "no error"
@@ -51,23 +70,26 @@ fn problem_in(line: Str) -> Text {
 }
 
 test problem_in {
-  "fly r0"                    => "there's no instruction named fly"
-  "mov zero, 1"               => "expected r0 to r15, but found `zero, 1`"
-  "halt r16"                  => "expected r0 to r15 or zero, but found `r16`"
-  "halt r0 r1"                => "expected the end of the line, but found `r1`"
-  "mov r0 1"                  => "expected `,`, but found `1`"
-  "mov r0, 2147483648"        => "expected a number from -2147483648 to 2147483647, but found `2147483648`"
-  "mov r0, -2147483648"       => "no error"
-  "words -0x8000000000000000" => "no error"
-  "bytes 256"                 => "expected a number from 0 to 255, but found `256`"
-  "bytes \"open"              => "the closing quote is missing"
-  "reserve 12"                => "12 isn't a multiple of 8"
-  "popa sp"                   => "expected a0 to a7, but found `sp`"
-  "jump away"                 => "the segment has no label named away"
-  "twice: twice:"             => "this segment already has a label named twice"
-  "code app ring 0"           => "there's already a segment named app"
-  "start app"                 => "there's already a `start` line"
-  "→"                         => "expected a name, but found `→`"
+  "fly r0"                             => "there's no instruction named fly"
+  "mov zero, 1"                        => "expected r0 to r15, but found `zero, 1`"
+  "halt r16"                           => "expected r0 to r15 or zero, but found `r16`"
+  "halt r0 r1"                         => "expected the end of the line, but found `r1`"
+  "mov r0 1"                           => "expected `,`, but found `1`"
+  "mov r0, 2147483648"                 => "expected a number from -2147483648 to 2147483647, but found `2147483648`"
+  "mov r0, -2147483648"                => "no error"
+  "words -0x8000000000000000"          => "no error"
+  "bytes 256"                          => "expected a number from 0 to 255, but found `256`"
+  "bytes \"open"                       => "the closing quote is missing"
+  "reserve 12"                         => "12 isn't a multiple of 8"
+  "popa sp"                            => "expected a0 to a7, but found `sp`"
+  "enter away"                         => "there's no gate named away"
+  "gate g(a: read n) at app callers 3" => "there's no parameter named n"
+  "gate g(a, a) at app callers 3"      => "there's already a parameter named a"
+  "jump away"                          => "the segment has no label named away"
+  "twice: twice:"                      => "this segment already has a label named twice"
+  "code app ring 0"                    => "there's already a segment named app"
+  "start app"                          => "there's already a `start` line"
+  "→"                                  => "expected a name, but found `→`"
 }
 
 test "a segment can't outgrow 32 bits" {

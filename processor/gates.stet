@@ -1,0 +1,70 @@
+// The checks on a gate call. Nothing here can change the machine.
+
+import ./fault { Reason }
+import ./memory { Memory }
+import ./program { Gate, Length, Location, Parameter, Ring, word_size }
+import ./segments { Address, Descriptor, Pointer }
+
+// A gate, with the details of its entry looked up.
+pub data ReadyGate {
+  entry: Location,
+  ring: Ring,
+  callers: Ring,
+  parameters: List<Parameter>,
+  empty_stack: Pointer,
+}
+
+pub fn ReadyGate.new(gate: Gate, descriptors: [Descriptor]) -> ReadyGate {
+  ring = descriptors[gate.entry.segment].ring
+  ReadyGate {
+    entry: gate.entry,
+    ring,
+    callers: gate.callers,
+    parameters: gate.parameters,
+    empty_stack: segments.empty_stack(descriptors, ring),
+  }
+}
+
+pub fn ReadyGate.check_caller(self, number: u32, caller: Ring) fails Reason {
+  if caller > @callers { fail :gate_forbidden(number) }
+  if caller < @ring { fail :outward_call(number) }
+}
+
+// The words on top of a caller's stack. The first argument was pushed first, and so ends at `end`.
+pub data Arguments { memory: read Memory, stack: read Pointer, end: u32 }
+
+// Every argument's kind is checked first, so that a length is known to be a number when it's used.
+pub fn Arguments.check(self, parameters: [Parameter], descriptors: [Descriptor]) fails Reason {
+  for index, parameter in parameters {
+    is_address = @address(index) is not none
+    if is_address and parameter is :number { fail :expected_number(index) }
+    if not is_address and parameter is :address(_, _) { fail :expected_address(index) }
+  }
+
+  for index, parameter in parameters {
+    if parameter is :address(mode, length) and @address(index) is some(address) {
+      pointer = Pointer(descriptors, address)
+      size = @size_of(length)
+      if pointer.locate(mode, address.offset, size) is none {
+        fail :argument_refused(
+          index,
+          pointer.refusal(mode),
+          pointer.access(mode, address.offset, size),
+        )
+      }
+    }
+  }
+}
+
+inline fn Arguments.size_of(self, length: Length) -> Int fails Reason {
+  match length {
+    :fixed(size) => size
+    :argument(index) => @memory.load(@stack, @offset(index), word_size)
+  }
+}
+
+inline fn Arguments.address(self, index: Size) -> Address? fails Reason {
+  @memory.find_address(@stack, @offset(index))
+}
+
+fn Arguments.offset(self, index: Size) -> Int { Int(@end) - (index + 1) * word_size }
