@@ -9,10 +9,10 @@ import ./program { BadProgram, Location, Program, Ring, Segment, word_size }
 import ./segments { Address, Descriptor, Pointer }
 
 // Code can't be written, so it's decoded just once. Other segments have no instructions.
-type Code { ring: Ring, instructions: List<Instruction> }
+data Code { ring: Ring, instructions: List<Instruction> }
 
 // What a gate call's return restores. `stack` is the caller's, without the arguments.
-type Caller { segment: u16, next: u32, stack: Pointer, returns: Size }
+data Caller { segment: u16, next: u32, stack: Pointer, returns: Size }
 
 pub type Machine {
   descriptors: List<Descriptor>,
@@ -25,6 +25,8 @@ pub type Machine {
   // The gate calls that haven't returned, oldest first.
   callers: List<Caller> = [],
 }
+
+Machine is Equal
 
 pub type Outcome = halted(Int) | faulted(Fault) | out_of_steps
 

@@ -9,6 +9,8 @@ import ./segments { Address, Descriptor, Pointer }
 // address can't be forged or altered.
 pub type Memory { pub readonly bytes: List<u8>, pub readonly tags: List<Ring?> }
 
+Memory is Equal
+
 pub type Width = Int where it is 1 | 2 | 4 | 8
 
 pub fn Memory.new(descriptors: [Descriptor], sources: [Segment]) -> Memory {

@@ -40,6 +40,8 @@ pub type Pointer {
   kind: Kind,
 }
 
+Pointer is Equal
+
 pub fn Pointer.new(descriptors: [Descriptor], address: Address) -> Pointer {
   Descriptor { base, limit, kind, ring, readers } = descriptors[address.segment]
   Pointer {
