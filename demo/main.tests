@@ -1,0 +1,19 @@
+fn with_reader_in(ring: Ring, app: Str) -> Text { try_out(rings.assemble(source), ring, app) }
+
+test "the reader works in any ring but the apps' own" {
+  expect with_reader_in(each(0, 1, 2), "honest_app") == `says "Saved. Inbox: 3 new"`
+  expect with_reader_in(3, "honest_app")
+    == "fault at reader+0 in ring 3: gate speak is closed to this ring"
+}
+
+test "an app can't borrow the reader's rights" {
+  expect with_reader_in(each(0, 1, 2, 3), "sly_app")
+    == "fault at sly_app+32 in ring 3: argument 0: can't read 12 bytes at offset 0 of screen, "
+      + "as the address has only the rights of ring 3"
+}
+
+test "a rogue reader gets the keys only in ring 0" {
+  expect with_reader_in(0, "rogue_reader") == `says "hunter2"`
+  expect with_reader_in(each(1, 2), "rogue_reader")
+    .contains("can't read 7 bytes at offset 0 of keys")
+}
