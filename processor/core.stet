@@ -44,6 +44,9 @@ pub fn Core.run(edit self, code: [Instruction], context: Context, edit steps_lef
 
 inline fn Core.execute(edit self, instruction: Instruction, context: Context) -> Exit?
     fails Reason {
+  // A fault or an exit changes nothing.
+  claim if fails or result is not none { self == old self }
+
   var next = @next + 1
   match instruction {
     :invalid => fail :bad_instruction

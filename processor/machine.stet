@@ -86,6 +86,9 @@ fn Machine.run_until_fault(edit self, max_steps: Size) -> Outcome fails Reason {
 }
 
 fn Machine.enter(edit self, number: u32) fails Reason {
+  // A gate call that fails any check leaves both stacks, the ring and all else unchanged.
+  claim if fails { self == old self }
+
   gate = @gates.get(number) else fail :no_such_gate(number)
   gate.check_caller(number, @ring())
   if @callers.size + @core.returns.size >= @max_call_depth { fail :calls_too_deep }
@@ -117,6 +120,8 @@ fn Machine.enter(edit self, number: u32) fails Reason {
 }
 
 fn Machine.leave(edit self) fails Reason {
+  claim if fails { self == old self }
+
   caller = @callers.pop() else fail :nothing_to_return_to
   @segment = caller.segment
   @core.next = caller.next
