@@ -30,9 +30,19 @@ pub data Context {
 // An instruction that the core leaves to the machine. The core stays at that instruction.
 pub type Exit = halt(Int) | enter(u32) | leave
 
+// Every address register agrees with the table, and none is trusted more than the running ring.
+pub spec fn Core.is_sound(self, descriptors: [Descriptor], ring: Ring) -> Bool {
+  @pointers[stack_register].is_stack_of(descriptors, ring) and every pointer in @pointers {
+    pointer.matches(descriptors) and pointer.address.trust >= ring
+  }
+}
+
 // Runs until an exit or a fault. Returns none if the steps are used up first.
 pub fn Core.run(edit self, code: [Instruction], context: Context, edit steps_left: Size) -> Exit?
     fails Reason {
+  proved require @is_sound(context.descriptors, context.ring)
+  claim @is_sound(context.descriptors, context.ring)
+
   while steps_left > 0 {
     instruction = code.get(@next) else fail :past_end_of_code
     if @execute(instruction, context) is some(exit) { return exit }
@@ -44,6 +54,9 @@ pub fn Core.run(edit self, code: [Instruction], context: Context, edit steps_lef
 
 inline fn Core.execute(edit self, instruction: Instruction, context: Context) -> Exit?
     fails Reason {
+  proved require @is_sound(context.descriptors, context.ring)
+  claim @is_sound(context.descriptors, context.ring)
+
   // A fault or an exit changes nothing.
   claim if fails or result is not none { self == old self }
 

@@ -14,7 +14,15 @@ pub data ReadyGate {
   empty_stack: Pointer,
 }
 
+pub spec fn ReadyGate.matches(self, descriptors: [Descriptor]) -> Bool {
+  @entry.segment < descriptors.size
+    and descriptors[@entry.segment].ring == @ring
+    and @empty_stack.is_stack_of(descriptors, @ring)
+}
+
 pub fn ReadyGate.new(gate: Gate, descriptors: [Descriptor]) -> ReadyGate {
+  claim result.matches(descriptors)
+
   ring = descriptors[gate.entry.segment].ring
   ReadyGate {
     entry: gate.entry,

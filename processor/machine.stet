@@ -8,15 +8,19 @@ import ./memory { Memory }
 import ./program { BadProgram, Location, Program, Ring, Segment, word_size }
 import ./segments { Address, Descriptor, Pointer }
 
-// Code can't be written, so it's decoded just once. Other segments have no instructions.
-data Code { ring: Ring, instructions: List<Instruction> }
-
 // What a gate call's return restores. `stack` is the caller's, without the arguments.
 data Caller { segment: u16, next: u32, stack: Pointer, returns: Size }
 
+spec fn Caller.ring(self) -> Ring { @stack.address.trust }
+
+spec fn Caller.matches(self, descriptors: [Descriptor]) -> Bool {
+  @segment < descriptors.size and @stack.is_stack_of(descriptors, descriptors[@segment].ring)
+}
+
 pub type Machine {
   descriptors: List<Descriptor>,
-  code: List<Code>,
+  // Code can't be written, so it's decoded just once. Other segments have no instructions.
+  code: List<List<Instruction>>,
   gates: List<ReadyGate>,
   max_call_depth: Size,
   // The code segment that's running.
@@ -25,6 +29,15 @@ pub type Machine {
   // The gate calls that haven't returned, oldest first.
   callers: List<Caller> = [],
 }
+  claim @segment < @descriptors.size and @core.is_sound(@descriptors, @descriptors[@segment].ring)
+  claim every gate in @gates { gate.matches(@descriptors) }
+  claim every caller in @callers { caller.matches(@descriptors) }
+
+  // No gate call has gone outward, so no return goes inward.
+  claim every caller in @callers { caller.ring() >= @descriptors[@segment].ring }
+  claim every j in 0..@callers.size {
+    every i in 0..j { @callers[i].ring() >= @callers[j].ring() }
+  }
 
 Machine is Equal
 
@@ -49,11 +62,11 @@ pub fn Machine.new(program: Program) -> Machine fails BadProgram {
   }
 }
 
-fn code_of(segment: Segment) -> Code {
-  if segment.kind is not :code { return Code { ring: segment.ring, instructions: [] } }
+fn code_of(segment: Segment) -> List<Instruction> {
+  if segment.kind is not :code { return [] }
   var bytes = copy segment.contents
   bytes.grow_to(segment.limit, 0)
-  Code { ring: segment.ring, instructions: instruction.decode_all(bytes) }
+  instruction.decode_all(bytes)
 }
 
 // Runs at most `max_steps` instructions. After `:out_of_steps`, another run carries on from there.
@@ -74,7 +87,7 @@ fn Machine.run_until_fault(edit self, max_steps: Size) -> Outcome fails Reason {
       max_returns: @max_call_depth - @callers.size,
     }
 
-    match @core.run(@code[@segment].instructions, context, edit steps_left) {
+    match @core.run(@code[@segment], context, edit steps_left) {
       none => return :out_of_steps
       some(:halt(number)) => return :halted(number)
       some(:enter(gate)) => @enter(gate)
@@ -128,7 +141,7 @@ fn Machine.leave(edit self) fails Reason {
   @core.pointers[stack_register] = caller.stack
 
   // An address that the inner ring leaves in a register mustn't lend its rights to the caller.
-  ring = @ring()
+  ring = @descriptors[caller.segment].ring
   for edit pointer in @core.pointers {
     if pointer.address.trust < ring {
       pointer = Pointer(@descriptors, Address { ..pointer.address, trust: ring })
@@ -136,7 +149,7 @@ fn Machine.leave(edit self) fails Reason {
   }
 }
 
-pub fn Machine.ring(self) -> Ring { @code[@segment].ring }
+pub fn Machine.ring(self) -> Ring { @descriptors[@segment].ring }
 
 // Where the next instruction is.
 pub fn Machine.location(self) -> Location {

@@ -78,13 +78,13 @@ pub fn Memory.copy_words(edit self, from: Pointer, to: Pointer, count: Size) fai
   }
 }
 
-inline fn locate(pointer: Pointer, mode: Mode, offset: Int, size: Int) -> Size fails Reason {
+inline fn locate(pointer: Pointer, mode: Mode, offset: Int, size: Int) -> Int fails Reason {
   pointer.locate(mode, offset, size)
     else fail :refused(pointer.refusal(mode), pointer.access(mode, offset, size))
 }
 
 // An aligned access stays inside one word, and so has one tag.
-inline fn locate_aligned(pointer: Pointer, mode: Mode, offset: Int, width: Width) -> Size
+inline fn locate_aligned(pointer: Pointer, mode: Mode, offset: Int, width: Width) -> Int
     fails Reason {
   at = locate(pointer, mode, offset, width)
   if offset % width != 0 {

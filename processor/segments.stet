@@ -10,14 +10,36 @@ pub data Address { segment: u16, offset: u32, trust: Ring }
 // An entry in the segment table. Its bytes begin at `base` in the machine's memory.
 pub data Descriptor { base: Size, limit: u32, kind: Kind, ring: Ring, readers: Ring }
 
+pub spec fn Descriptor.allows(self, mode: Mode, trust: Ring) -> Bool {
+  match mode {
+    :read => trust <= @ring or trust <= @readers
+    :write => trust <= @ring and @kind is :variables | :stack
+  }
+}
+
 // Places the segments one after another, each at a whole word.
 pub fn lay_out(segments: [Segment]) -> List<Descriptor> {
+  claim result.size == segments.size
+  claim every i, entry in result { entry.describes(segments[i]) and entry.base % word_size == 0 }
+
+  // No two segments share a byte.
+  claim every j in 0..result.size {
+    every i in 0..j { result[i].base + result[i].limit <= result[j].base }
+  }
+
   var descriptors = List<Descriptor>()
   for Segment { limit, kind, ring, readers, .. } in segments {
     descriptors.push(Descriptor { base: memory_size(descriptors), limit, kind, ring, readers })
   }
 
   descriptors
+}
+
+pub spec fn Descriptor.describes(self, segment: Segment) -> Bool {
+  @limit == segment.limit
+    and @kind == segment.kind
+    and @ring == segment.ring
+    and @readers == segment.readers
 }
 
 pub fn memory_size(descriptors: [Descriptor]) -> Size {
@@ -42,7 +64,38 @@ pub type Pointer {
 
 Pointer is Equal
 
+// Whether the details that are kept ready are the table's.
+pub spec fn Pointer.matches(self, descriptors: [Descriptor]) -> Bool {
+  entry = descriptors.get(@address.segment) else return false
+  @base == entry.base
+    and @kind == entry.kind
+    and @read_limit
+      == (if entry.allows(:read, @address.trust) { Int(entry.limit) } else { no_access })
+    and @write_limit
+      == (if entry.allows(:write, @address.trust) { Int(entry.limit) } else { no_access })
+}
+
+// The one test against a ready limit gives just the answer that the table would.
+pub proof fn locating_follows_the_table(
+  descriptors: [Descriptor],
+  pointer: Pointer,
+  mode: Mode,
+  offset: Int,
+  size: Int,
+) {
+  require pointer.matches(descriptors)
+
+  spec entry = descriptors[pointer.address.segment]
+  spec is_inside = 0 <= offset and 0 <= size and offset + size <= entry.limit
+
+  claim (pointer.locate(mode, offset, size) is not none)
+    == (is_inside and entry.allows(mode, pointer.address.trust))
+  claim if pointer.locate(mode, offset, size) is some(at) { at == entry.base + offset }
+}
+
 pub fn Pointer.new(descriptors: [Descriptor], address: Address) -> Pointer {
+  claim result.address == address and result.matches(descriptors)
+
   Descriptor { base, limit, kind, ring, readers } = descriptors[address.segment]
   Pointer {
     address,
@@ -53,7 +106,14 @@ pub fn Pointer.new(descriptors: [Descriptor], address: Address) -> Pointer {
   }
 }
 
+pub spec fn Pointer.is_stack_of(self, descriptors: [Descriptor], ring: Ring) -> Bool {
+  entry = descriptors.get(@address.segment) else return false
+  @matches(descriptors) and @address.trust == ring and entry.kind is :stack and entry.ring == ring
+}
+
 pub fn empty_stack(descriptors: [Descriptor], ring: Ring) -> Pointer {
+  claim result.is_stack_of(descriptors, ring)
+
   segment = descriptors.find_where(each => each.kind is :stack and each.ring == ring)
     else panic("a ring that has code has a stack")
   Pointer(descriptors, Address {
@@ -77,7 +137,7 @@ pub fn Pointer.top_after_popping(self, words: Size) -> u32? {
 }
 
 // Returns where the `size` bytes at `offset` in the segment are in memory, if they may be used.
-pub inline fn Pointer.locate(self, mode: Mode, offset: Int, size: Int) -> Size? {
+pub inline fn Pointer.locate(self, mode: Mode, offset: Int, size: Int) -> Int? {
   if size >= 0 and 0 <= offset <= @limit(mode) - size { @base + offset } else { none }
 }
 
