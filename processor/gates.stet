@@ -20,8 +20,12 @@ pub spec fn ReadyGate.matches(self, descriptors: [Descriptor]) -> Bool {
     and @empty_stack.is_stack_of(descriptors, @ring)
 }
 
+pub spec fn ReadyGate.describes(self, gate: Gate) -> Bool {
+  @entry == gate.entry and @callers == gate.callers and @parameters == gate.parameters
+}
+
 pub fn ReadyGate.new(gate: Gate, descriptors: [Descriptor]) -> ReadyGate {
-  claim result.matches(descriptors)
+  claim result.describes(gate) and result.matches(descriptors)
 
   ring = descriptors[gate.entry.segment].ring
   ReadyGate {

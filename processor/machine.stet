@@ -30,8 +30,14 @@ pub type Machine {
   callers: List<Caller> = [],
 }
   claim @segment < @descriptors.size and @core.is_sound(@descriptors, @descriptors[@segment].ring)
-  claim every gate in @gates { gate.matches(@descriptors) }
+  claim every gate in @gates {
+    gate.matches(@descriptors) and gate.entry.offset % word_size == 0
+  }
   claim every caller in @callers { caller.matches(@descriptors) }
+
+  claim every method {
+    @descriptors == old @descriptors and @code == old @code and @gates == old @gates
+  }
 
   // No gate call has gone outward, so no return goes inward.
   claim every caller in @callers { caller.ring() >= @descriptors[@segment].ring }
@@ -44,6 +50,17 @@ Machine is Equal
 pub type Outcome = halted(Int) | faulted(Fault) | out_of_steps
 
 pub fn Machine.new(program: Program) -> Machine fails BadProgram {
+  // The machine's tables say what the program's do.
+  claim if succeeds {
+    result.descriptors.size == program.segments.size
+      and every i, entry in result.descriptors { entry.describes(program.segments[i]) }
+  }
+
+  claim if succeeds {
+    result.gates.size == program.gates.size
+      and every i, gate in result.gates { gate.describes(program.gates[i]) }
+  }
+
   program.validate()
   descriptors = segments.lay_out(program.segments)
   memory = Memory(descriptors, program.segments)
@@ -72,30 +89,41 @@ fn code_of(segment: Segment) -> List<Instruction> {
 // Runs at most `max_steps` instructions. After `:out_of_steps`, another run carries on from there.
 // The machine stays at an instruction that halts or faults, so another run gives the same outcome.
 pub fn Machine.run(edit self, max_steps: Size) -> Outcome {
-  @run_until_fault(max_steps) catch reason {
-    :faulted(Fault { reason, ring: @ring(), location: @location() })
+  var steps_left = max_steps
+  loop {
+    ending = @run_segment(edit steps_left) catch reason {
+      return :faulted(Fault { reason, ring: @ring(), location: @location() })
+    }
+
+    if ending is some(outcome) { return outcome }
   }
 }
 
-fn Machine.run_until_fault(edit self, max_steps: Size) -> Outcome fails Reason {
-  var steps_left = max_steps
-  loop {
-    context = Context {
-      descriptors: @descriptors,
-      ring: @ring(),
-      outer_returns: @callers.last()?.returns else 0,
-      max_returns: @max_call_depth - @callers.size,
+// Runs up to and including the next gate call or its return. Returns none if the run goes on.
+fn Machine.run_segment(edit self, edit steps_left: Size) -> Outcome? fails Reason {
+  // Less trusted code enters an inner ring only at the entry of a gate that's open to it.
+  claim if @ring() < (old self).ring() {
+    any gate in @gates {
+      @location() == gate.entry and (old self).ring() <= gate.callers
     }
-
-    match @core.run(@code[@segment], context, edit steps_left) {
-      none => return :out_of_steps
-      some(:halt(number)) => return :halted(number)
-      some(:enter(gate)) => @enter(gate)
-      some(:leave) => @leave()
-    }
-
-    steps_left -= 1
   }
+
+  context = Context {
+    descriptors: @descriptors,
+    ring: @ring(),
+    outer_returns: @callers.last()?.returns else 0,
+    max_returns: @max_call_depth - @callers.size,
+  }
+
+  match @core.run(@code[@segment], context, edit steps_left) {
+    none => return :out_of_steps
+    some(:halt(number)) => return :halted(number)
+    some(:enter(gate)) => @enter(gate)
+    some(:leave) => @leave()
+  }
+
+  steps_left -= 1
+  none
 }
 
 fn Machine.enter(edit self, number: u32) fails Reason {
