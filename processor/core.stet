@@ -1,11 +1,11 @@
 // Runs the instructions of one code segment. Nothing here can change the segment or the ring.
 
-import ./fault { Reason }
+import ./fault { Access, Reason }
 import ./instruction {
   Instruction, Operands, Source, Target, Transfer, stack_register, zero_register,
 }
 import ./memory { Memory, Width }
-import ./program { Location, Ring, word_size }
+import ./program { Location, Mode, Ring, word_size }
 import ./segments { Address, Descriptor, Pointer }
 
 pub data Core {
@@ -43,6 +43,11 @@ pub fn Core.run(edit self, code: [Instruction], context: Context, edit steps_lef
   proved require @is_sound(context.descriptors, context.ring)
   claim @is_sound(context.descriptors, context.ring)
 
+  // Whatever the code does, it changes no byte of a segment that its ring may not write.
+  claim if segments.are_apart(context.descriptors) {
+    spares_others(context, old @memory.bytes, @memory.bytes)
+  }
+
   while steps_left > 0 {
     instruction = code.get(@next) else fail :past_end_of_code
     if @execute(instruction, context) is some(exit) { return exit }
@@ -59,6 +64,31 @@ inline fn Core.execute(edit self, instruction: Instruction, context: Context) ->
 
   // A fault or an exit changes nothing.
   claim if fails or result is not none { self == old self }
+
+  // Memory is used only as the table permits to the address's own trust, whichever ring is running.
+  spec needed = (old self).access_of(instruction)
+
+  claim if succeeds and needed is some(access) {
+    segments.permits(context.descriptors, access) and access.trust >= context.ring
+  }
+
+  claim every at, byte in @memory.bytes {
+    if byte != (old @memory.bytes)[at] {
+      needed is some(access)
+        and access.mode is :write
+        and 0 <= at - context.descriptors[access.segment].base - access.offset < access.size
+    }
+  }
+
+  claim every word, tag in @memory.tags {
+    if tag != (old @memory.tags)[word] {
+      needed is some(access)
+        and access.mode is :write
+        and word == (context.descriptors[access.segment].base + access.offset) / word_size
+    }
+  }
+
+  claim if succeeds { keeps_trust(instruction, old self, self) }
 
   var next = @next + 1
   match instruction {
@@ -191,3 +221,57 @@ inline fn Core.top_after_pushing(self, words: Size) -> u32 fails Reason {
 inline fn Core.top_after_popping(self, words: Size) -> u32 fails Reason {
   @pointers[stack_register].top_after_popping(words) else fail :stack_underflow
 }
+
+// The rest of this file defines the terms that the claims above use.
+
+spec fn spares_others(context: Context, before: [u8], after: [u8]) -> Bool {
+  after.size == before.size and every entry in context.descriptors {
+    entry.allows(:write, context.ring)
+      or every at in entry.base..min(entry.base + entry.limit, after.size) {
+        after[at] == before[at]
+      }
+  }
+}
+
+// The bytes that an instruction uses, and the trust of the address that it reaches them through.
+spec fn Core.access_of(self, instruction: Instruction) -> Access? {
+  stack = @pointers[stack_register]
+  match instruction {
+    :load8(op) => @pointers[op.base].access(:read, @offset_of(op), 1)
+    :load16(op) => @pointers[op.base].access(:read, @offset_of(op), 2)
+    :load32(op) => @pointers[op.base].access(:read, @offset_of(op), 4)
+    :load64(op) => @pointers[op.base].access(:read, @offset_of(op), 8)
+    :load_address(op) => @pointers[op.base].access(:read, @offset_of(op), 8)
+    :store8(op) => @pointers[op.base].access(:write, @offset_of(op), 1)
+    :store16(op) => @pointers[op.base].access(:write, @offset_of(op), 2)
+    :store32(op) => @pointers[op.base].access(:write, @offset_of(op), 4)
+    :store64(op) => @pointers[op.base].access(:write, @offset_of(op), 8)
+    :store_address(op) => @pointers[op.base].access(:write, @offset_of(op), 8)
+    :push(_) | :push_address(_) => stack.access(:write, Int(@top()) - 8, 8)
+    :pop(_) | :pop_address(_) => stack.access(:read, @top(), 8)
+    else => none
+  }
+}
+
+// Whether an address that the instruction moves is trusted no more than it was.
+spec fn keeps_trust(instruction: Instruction, before: Core, after: Core) -> Bool {
+  stack = before.pointers[stack_register]
+  match instruction {
+    :move_address(op) => after.trust(op.register) == before.trust(op.base)
+    :store_address(op) =>
+      after.memory.tag(before.pointers[op.base], before.offset_of(op)) == before.trust(op.register)
+    :push_address(source) => after.memory.tag(stack, after.top()) == before.trust(source)
+    :load_address(op) => {
+      stored = before.memory.tag(before.pointers[op.base], before.offset_of(op)) else return false
+      after.trust(op.register) >= max(stored, before.trust(op.base))
+    }
+    :pop_address(target) =>
+      before.memory.tag(stack, before.top()) is some(stored) and after.trust(target) >= stored
+    :make_address(_, _) => true
+    else => every register in 0..=stack_register {
+      after.trust(u8(register)) == before.trust(u8(register))
+    }
+  }
+}
+
+spec fn Core.trust(self, register: u8) -> Ring { @pointers[register].address.trust }

@@ -29,6 +29,7 @@ pub type Machine {
   // The gate calls that haven't returned, oldest first.
   callers: List<Caller> = [],
 }
+  claim segments.are_apart(@descriptors)
   claim @segment < @descriptors.size and @core.is_sound(@descriptors, @descriptors[@segment].ring)
   claim every gate in @gates {
     gate.matches(@descriptors) and gate.entry.offset % word_size == 0
@@ -129,6 +130,25 @@ fn Machine.run_segment(edit self, edit steps_left: Size) -> Outcome? fails Reaso
 fn Machine.enter(edit self, number: u32) fails Reason {
   // A gate call that fails any check leaves both stacks, the ring and all else unchanged.
   claim if fails { self == old self }
+
+  // An address gains no trust by going inward, whether in a register or as an argument.
+  claim every register in 0..stack_register {
+    @core.pointers[register] == (old @core.pointers)[register]
+  }
+
+  claim if @ring() != (old self).ring() {
+    @core.memory.has_copies(
+      old @core.memory,
+      (old @core.pointers)[stack_register],
+      @core.pointers[stack_register],
+      @gates[number].parameters.size,
+    )
+  }
+
+  // It writes nothing but the stack that it switches to.
+  claim every at, byte in @core.memory.bytes {
+    byte == (old @core.memory.bytes)[at] or @descriptors[@address(stack_register).segment].holds(at)
+  }
 
   gate = @gates.get(number) else fail :no_such_gate(number)
   gate.check_caller(number, @ring())

@@ -13,6 +13,10 @@ Memory is Equal
 
 pub type Width = Int where it is 1 | 2 | 4 | 8
 
+pub spec fn Memory.tag(self, pointer: Pointer, offset: Int) -> Ring? {
+  try @tags.get((pointer.base + offset) / word_size)
+}
+
 pub fn Memory.new(descriptors: [Descriptor], sources: [Segment]) -> Memory {
   size = segments.memory_size(descriptors)
   var bytes = List.filled(size, u8(0))
@@ -36,6 +40,8 @@ pub inline fn Memory.load(self, pointer: Pointer, offset: Int, width: Width) -> 
 
 pub inline fn Memory.store(edit self, pointer: Pointer, offset: Int, width: Width, number: Int)
     fails Reason {
+  claim if succeeds { @tag(pointer, offset) is none }
+
   at = locate_aligned(pointer, :write, offset, width)
   match width {
     1 => @bytes[at] = u8.wrap(number)
@@ -50,6 +56,12 @@ pub inline fn Memory.store(edit self, pointer: Pointer, offset: Int, width: Widt
 // Returns none if the word holds a number. Whoever chose the pointer also chose which address is
 // found there, so that address is trusted no more than the pointer is.
 pub inline fn Memory.find_address(self, pointer: Pointer, offset: Int) -> Address? fails Reason {
+  claim if succeeds and result is some(address) {
+    address.trust >= pointer.address.trust
+      and @tag(pointer, offset) is some(stored)
+      and address.trust >= stored
+  }
+
   at = locate_aligned(pointer, :read, offset, word_size)
   trust = max(try @tags[at / word_size], pointer.address.trust)
   word = @bytes.load_le64(at)
@@ -63,16 +75,46 @@ pub inline fn Memory.load_address(self, pointer: Pointer, offset: Int) -> Addres
 
 pub inline fn Memory.store_address(edit self, pointer: Pointer, offset: Int, address: Address)
     fails Reason {
+  claim if succeeds { @tag(pointer, offset) == address.trust }
+
   at = locate_aligned(pointer, :write, offset, word_size)
   @bytes.store_le64(at, u64(address.segment) << 32 | u64(address.offset))
   @tags[at / word_size] = address.trust
 }
 
+// Whether each address among the words at `to` was among those at `from`, and has gained no trust.
+pub spec fn Memory.has_copies(
+  self,
+  before: Memory,
+  from: Pointer,
+  to: Pointer,
+  count: Int,
+) -> Bool {
+  source = (from.base + from.address.offset) / word_size
+  target = (to.base + to.address.offset) / word_size
+  every i in 0..count {
+    if @tags.get(target + i) is some(some(trust)) {
+      before.tags.get(source + i) is some(some(stored)) and trust >= max(stored, from.address.trust)
+    }
+  }
+}
+
 // Copies words between two stacks. An address loses trust just as it would if it were loaded.
 pub fn Memory.copy_words(edit self, from: Pointer, to: Pointer, count: Size) fails Reason {
+  spec first_source = (from.base + from.address.offset) / word_size
+  spec first_target = (to.base + to.address.offset) / word_size
+
+  claim if fails { self == old self }
+  claim if succeeds and (first_source - first_target).abs() >= count {
+    @has_copies(old self, from, to, count)
+  }
+
   source = locate(from, :read, from.address.offset, count * word_size) / word_size
   target = locate(to, :write, to.address.offset, count * word_size) / word_size
   for i in 0..count {
+    invariant every k in 0..@tags.size { target <= k < target + i or @tags[k] == (old @tags)[k] }
+    invariant if (source - target).abs() >= count { @has_copies(old self, from, to, i) }
+
     @bytes.store_le64((target + i) * word_size, @bytes.load_le64((source + i) * word_size))
     @tags[target + i] = @tags[source + i].map(trust => max(trust, from.address.trust))
   }

@@ -17,15 +17,27 @@ pub spec fn Descriptor.allows(self, mode: Mode, trust: Ring) -> Bool {
   }
 }
 
+pub spec fn Descriptor.holds(self, at: Int) -> Bool { @base <= at < @base + @limit }
+
+pub spec fn permits(descriptors: [Descriptor], access: Access) -> Bool {
+  entry = descriptors.get(access.segment) else return false
+  is_inside = 0 <= access.offset and 0 <= access.size and access.offset + access.size <= entry.limit
+  is_inside and entry.allows(access.mode, access.trust)
+}
+
+// No two segments share a byte, or a word's tag.
+pub spec fn are_apart(descriptors: [Descriptor]) -> Bool {
+  (every entry in descriptors { entry.base % word_size == 0 }) and every j in 0..descriptors.size {
+    every i in 0..j {
+      descriptors[i].base + descriptors[i].limit <= descriptors[j].base
+    }
+  }
+}
+
 // Places the segments one after another, each at a whole word.
 pub fn lay_out(segments: [Segment]) -> List<Descriptor> {
-  claim result.size == segments.size
-  claim every i, entry in result { entry.describes(segments[i]) and entry.base % word_size == 0 }
-
-  // No two segments share a byte.
-  claim every j in 0..result.size {
-    every i in 0..j { result[i].base + result[i].limit <= result[j].base }
-  }
+  claim result.size == segments.size and are_apart(result)
+  claim every i, entry in result { entry.describes(segments[i]) }
 
   var descriptors = List<Descriptor>()
   for Segment { limit, kind, ring, readers, .. } in segments {
@@ -56,7 +68,7 @@ type Limit = Int where no_access <= it <= 0xffff_ffff
 // limits, so an access tests one limit and never looks at the table.
 pub type Pointer {
   pub readonly address: Address,
-  base: Size,
+  pub readonly base: Size,
   read_limit: Limit,
   write_limit: Limit,
   kind: Kind,
@@ -85,12 +97,10 @@ pub proof fn locating_follows_the_table(
 ) {
   require pointer.matches(descriptors)
 
-  spec entry = descriptors[pointer.address.segment]
-  spec is_inside = 0 <= offset and 0 <= size and offset + size <= entry.limit
+  spec found = pointer.locate(mode, offset, size)
 
-  claim (pointer.locate(mode, offset, size) is not none)
-    == (is_inside and entry.allows(mode, pointer.address.trust))
-  claim if pointer.locate(mode, offset, size) is some(at) { at == entry.base + offset }
+  claim (found is not none) == permits(descriptors, pointer.access(mode, offset, size))
+  claim if found is some(at) { at == descriptors[pointer.address.segment].base + offset }
 }
 
 pub fn Pointer.new(descriptors: [Descriptor], address: Address) -> Pointer {
