@@ -2,20 +2,21 @@
 
 import ./fault { Access, Reason }
 import ./instruction {
-  Instruction, Operands, Source, Target, Transfer, stack_register, zero_register,
+  Instruction, Operands, Position, Source, Target, Transfer, last_position, stack_register,
+  zero_register,
 }
 import ./memory { Memory, Width }
 import ./program { Location, Mode, Ring, word_size }
 import ./segments { Address, Descriptor, Pointer }
 
 pub data Core {
-  // The position of the next instruction in the current code segment.
-  next: u32,
+  // The next instruction in the current code segment.
+  next: Position,
   numbers: [Int; zero_register + 1] = [0; zero_register + 1],
   pointers: [Pointer; stack_register + 1],
   memory: Memory,
   // Return addresses are kept out of memory, so that no store or stray argument can redirect one.
-  returns: List<u32> = [],
+  returns: List<Position> = [],
 }
 
 // What the running code can't change.
@@ -32,21 +33,25 @@ pub type Exit = halt(Int) | enter(u32) | leave
 
 // Every address register agrees with the table, and none is trusted more than the running ring.
 pub spec fn Core.is_sound(self, descriptors: [Descriptor], ring: Ring) -> Bool {
-  @pointers[stack_register].is_stack_of(descriptors, ring) and every pointer in @pointers {
-    pointer.matches(descriptors) and pointer.address.trust >= ring
-  }
+  segments.are_apart(descriptors)
+    and @memory.matches(descriptors)
+    and @pointers[stack_register].is_stack_of(descriptors, ring)
+    and every pointer in @pointers {
+      pointer.matches(descriptors) and pointer.address.trust >= ring
+    }
 }
 
 // Runs until an exit or a fault. Returns none if the steps are used up first.
 pub fn Core.run(edit self, code: [Instruction], context: Context, edit steps_left: Size) -> Exit?
     fails Reason {
-  proved require @is_sound(context.descriptors, context.ring)
+  proved require @is_sound(context.descriptors, context.ring) and code.size <= last_position
   claim @is_sound(context.descriptors, context.ring)
+  claim steps_left <= old steps_left
+  claim if succeeds and result is not none { steps_left > 0 and @next < code.size }
+  claim never panics
 
   // Whatever the code does, it changes no byte of a segment that its ring may not write.
-  claim if segments.are_apart(context.descriptors) {
-    spares_others(context, old @memory.bytes, @memory.bytes)
-  }
+  claim spares_others(context, old @memory.bytes, @memory.bytes)
 
   while steps_left > 0 {
     instruction = code.get(@next) else fail :past_end_of_code
@@ -59,8 +64,9 @@ pub fn Core.run(edit self, code: [Instruction], context: Context, edit steps_lef
 
 inline fn Core.execute(edit self, instruction: Instruction, context: Context) -> Exit?
     fails Reason {
-  proved require @is_sound(context.descriptors, context.ring)
+  proved require @is_sound(context.descriptors, context.ring) and @next < last_position
   claim @is_sound(context.descriptors, context.ring)
+  claim never panics
 
   // A fault or an exit changes nothing.
   claim if fails or result is not none { self == old self }

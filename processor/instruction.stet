@@ -16,6 +16,11 @@ pub const stack_register = 8
 pub type AddressTarget = u8 where it < stack_register
 pub type AddressSource = u8 where it <= stack_register
 
+// Counts instructions from the start of a segment, where an offset counts bytes.
+pub type Position = u32 where it <= last_position
+
+pub const last_position = 0xffff_ffff / word_size
+
 // How an instruction's operands are written, and which fields they go in.
 pub type Shape =
   | bare
@@ -88,8 +93,7 @@ fn find_opcode(byte: u8) -> Opcode? { Opcode.all.first_where(opcode => opcode.by
 // The second operand is the sum of `right` and `constant`, so one opcode serves for either.
 pub data Operands { target: Target, left: Source, right: Source, constant: i32 }
 
-// A decoded destination counts instructions from the start of the segment, and not bytes.
-pub data Branch { left: Source, right: Source, destination: u32 }
+pub data Branch { left: Source, right: Source, destination: Position }
 
 // A register, and the place in memory at `base + index + constant`.
 pub data Transfer<Register> {
@@ -114,7 +118,7 @@ pub type Instruction =
   | shift_left(Operands)
   | shift_right(Operands)
   | shift_signed(Operands)
-  | jump(u32)
+  | jump(Position)
   | if_equal(Branch)
   | if_unequal(Branch)
   | if_less(Branch)
@@ -140,7 +144,7 @@ pub type Instruction =
   | pop_address(AddressTarget)
   | reserve_words(u32)
   | release_words(u32)
-  | call(u32)
+  | call(Position)
   | leave
   | enter(u32)
 
@@ -152,6 +156,8 @@ pub fn encode(opcode: Opcode, fields: Fields) -> List<u8> {
 
 // Bytes that mean nothing become `:invalid`, which is a fault only if it's reached.
 pub fn decode_all(code: [u8]) -> List<Instruction> {
+  claim result.size == code.size / word_size
+
   List.filled_by(code.size / word_size, index => {
     at = index * word_size
     fields = Fields {

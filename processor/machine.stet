@@ -3,13 +3,13 @@
 import ./core { Context, Core }
 import ./fault { Fault, Reason }
 import ./gates { Arguments, ReadyGate }
-import ./instruction { AddressSource, Instruction, Source, stack_register }
+import ./instruction { AddressSource, Instruction, Position, Source, last_position, stack_register }
 import ./memory { Memory }
-import ./program { BadProgram, Location, Program, Ring, Segment, word_size }
+import ./program { BadProgram, Location, Program, Ring, word_size }
 import ./segments { Address, Descriptor, Pointer }
 
 // What a gate call's return restores. `stack` is the caller's, without the arguments.
-data Caller { segment: u16, next: u32, stack: Pointer, returns: Size }
+data Caller { segment: u16, next: Position, stack: Pointer, returns: Size }
 
 spec fn Caller.ring(self) -> Ring { @stack.address.trust }
 
@@ -29,7 +29,8 @@ pub type Machine {
   // The gate calls that haven't returned, oldest first.
   callers: List<Caller> = [],
 }
-  claim segments.are_apart(@descriptors)
+  claim @code.size == @descriptors.size
+    and every instructions in @code { instructions.size <= last_position }
   claim @segment < @descriptors.size and @core.is_sound(@descriptors, @descriptors[@segment].ring)
   claim every gate in @gates {
     gate.matches(@descriptors) and gate.entry.offset % word_size == 0
@@ -68,7 +69,7 @@ pub fn Machine.new(program: Program) -> Machine fails BadProgram {
   stack = segments.empty_stack(descriptors, descriptors[program.start.segment].ring)
   Machine {
     descriptors,
-    code: program.segments.map(code_of),
+    code: descriptors.map(entry => code_of(entry, memory)),
     gates: program.gates.map(gate => ReadyGate(gate, descriptors)),
     max_call_depth: program.max_call_depth,
     segment: program.start.segment,
@@ -80,18 +81,22 @@ pub fn Machine.new(program: Program) -> Machine fails BadProgram {
   }
 }
 
-fn code_of(segment: Segment) -> List<Instruction> {
-  if segment.kind is not :code { return [] }
-  var bytes = copy segment.contents
-  bytes.grow_to(segment.limit, 0)
-  instruction.decode_all(bytes)
+fn code_of(entry: Descriptor, memory: Memory) -> List<Instruction> {
+  claim result.size <= last_position
+
+  if entry.kind is :code { instruction.decode_all(memory.bytes_of(entry)) } else { [] }
 }
 
 // Runs at most `max_steps` instructions. After `:out_of_steps`, another run carries on from there.
 // The machine stays at an instruction that halts or faults, so another run gives the same outcome.
 pub fn Machine.run(edit self, max_steps: Size) -> Outcome {
+  claim terminates
+  claim never panics
+
   var steps_left = max_steps
   loop {
+    decreases steps_left
+
     ending = @run_segment(edit steps_left) catch reason {
       return :faulted(Fault { reason, ring: @ring(), location: @location() })
     }
@@ -128,6 +133,9 @@ fn Machine.run_segment(edit self, edit steps_left: Size) -> Outcome? fails Reaso
 }
 
 fn Machine.enter(edit self, number: u32) fails Reason {
+  proved require @core.next < last_position
+  claim never panics
+
   // A gate call that fails any check leaves both stacks, the ring and all else unchanged.
   claim if fails { self == old self }
 
@@ -212,6 +220,5 @@ pub fn Machine.address(self, register: AddressSource) -> Address {
 
 // Returns all of a segment's bytes, whatever its ring, or none if there's no such segment.
 pub fn Machine.bytes(self, segment: Int) -> [u8]? {
-  descriptor = try @descriptors.get(segment)
-  @core.memory.bytes[descriptor.base..descriptor.base + descriptor.limit]
+  @core.memory.bytes_of(try @descriptors.get(segment))
 }

@@ -13,11 +13,29 @@ Memory is Equal
 
 pub type Width = Int where it is 1 | 2 | 4 | 8
 
+// Whether it has room for every segment, and each address that it holds names one of them.
+pub spec fn Memory.matches(self, descriptors: [Descriptor]) -> Bool {
+  @bytes.size == @tags.size * word_size
+    and (every entry in descriptors { entry.base + entry.limit <= @bytes.size })
+    and @names_segments_below(descriptors.size)
+}
+
+spec fn Memory.names_segments_below(self, count: Int) -> Bool {
+  every word, tag in @tags { tag is none or @segment_in(word) < count }
+}
+
+spec fn Memory.segment_in(self, word: Int) -> Int {
+  at = word * word_size + 4
+  if 0 <= at and at + 2 <= @bytes.size { @bytes[at] + 256 * @bytes[at + 1] } else { 0 }
+}
+
 pub spec fn Memory.tag(self, pointer: Pointer, offset: Int) -> Ring? {
   try @tags.get((pointer.base + offset) / word_size)
 }
 
 pub fn Memory.new(descriptors: [Descriptor], sources: [Segment]) -> Memory {
+  claim if segments.are_apart(descriptors) { result.matches(descriptors) }
+
   size = segments.memory_size(descriptors)
   var bytes = List.filled(size, u8(0))
   for index, source in sources {
@@ -26,6 +44,11 @@ pub fn Memory.new(descriptors: [Descriptor], sources: [Segment]) -> Memory {
   }
 
   Memory { bytes, tags: List.filled(size / word_size, none) }
+}
+
+// This skips the checks, so it's for the host and the decoder, and never for an instruction.
+pub fn Memory.bytes_of(self, entry: Descriptor) -> [u8] {
+  @bytes[entry.base..entry.base + entry.limit]
 }
 
 pub inline fn Memory.load(self, pointer: Pointer, offset: Int, width: Width) -> Int fails Reason {
@@ -105,6 +128,14 @@ pub fn Memory.copy_words(edit self, from: Pointer, to: Pointer, count: Size) fai
   spec first_target = (to.base + to.address.offset) / word_size
 
   claim if fails { self == old self }
+  claim every at, byte in @bytes {
+    byte == (old @bytes)[at] or first_target * word_size <= at < (first_target + count) * word_size
+  }
+
+  claim every bound: Int {
+    if (old self).names_segments_below(bound) { @names_segments_below(bound) }
+  }
+
   claim if succeeds and (first_source - first_target).abs() >= count {
     @has_copies(old self, from, to, count)
   }
