@@ -3,7 +3,7 @@
 import ./fault { Reason }
 import ./memory { Memory }
 import ./program { Gate, Length, Location, Parameter, Ring, word_size }
-import ./segments { Address, Descriptor, Pointer }
+import ./segments { Address, Descriptor, Pointer, Stacks }
 
 // A gate, with the details of its entry looked up.
 pub data ReadyGate {
@@ -24,7 +24,8 @@ pub spec fn ReadyGate.describes(self, gate: Gate) -> Bool {
   @entry == gate.entry and @callers == gate.callers and @parameters == gate.parameters
 }
 
-pub fn ReadyGate.new(gate: Gate, descriptors: [Descriptor]) -> ReadyGate {
+pub fn ReadyGate.new(gate: Gate, descriptors: [Descriptor], stacks: Stacks) -> ReadyGate {
+  proved require stacks.matches(descriptors)
   claim result.describes(gate) and result.matches(descriptors)
 
   ring = descriptors[gate.entry.segment].ring
@@ -33,7 +34,7 @@ pub fn ReadyGate.new(gate: Gate, descriptors: [Descriptor]) -> ReadyGate {
     ring,
     callers: gate.callers,
     parameters: gate.parameters,
-    empty_stack: segments.empty_stack(descriptors, ring),
+    empty_stack: stacks.of(ring),
   }
 }
 

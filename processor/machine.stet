@@ -6,7 +6,7 @@ import ./gates { Arguments, ReadyGate }
 import ./instruction { AddressSource, Instruction, Position, Source, last_position, stack_register }
 import ./memory { Memory }
 import ./program { BadProgram, Location, Program, Ring, word_size }
-import ./segments { Address, Descriptor, Pointer }
+import ./segments { Address, Descriptor, Pointer, Stacks }
 
 // What a gate call's return restores. `stack` is the caller's, without the arguments.
 data Caller { segment: u16, next: Position, stack: Pointer, returns: Size }
@@ -66,11 +66,12 @@ pub fn Machine.new(program: Program) -> Machine fails BadProgram {
   program.validate()
   descriptors = segments.lay_out(program.segments)
   memory = Memory(descriptors, program.segments)
-  stack = segments.empty_stack(descriptors, descriptors[program.start.segment].ring)
+  stacks = Stacks(descriptors)
+  stack = stacks.of(descriptors[program.start.segment].ring)
   Machine {
     descriptors,
     code: descriptors.map(entry => code_of(entry, memory)),
-    gates: program.gates.map(gate => ReadyGate(gate, descriptors)),
+    gates: program.gates.map(gate => ReadyGate(gate, descriptors, stacks)),
     max_call_depth: program.max_call_depth,
     segment: program.start.segment,
     core: Core {

@@ -121,16 +121,31 @@ pub spec fn Pointer.is_stack_of(self, descriptors: [Descriptor], ring: Ring) -> 
   @matches(descriptors) and @address.trust == ring and entry.kind is :stack and entry.ring == ring
 }
 
-pub fn empty_stack(descriptors: [Descriptor], ring: Ring) -> Pointer {
-  claim result.is_stack_of(descriptors, ring)
+// The empty stack of each ring that has one.
+pub type Stacks { by_ring: [Pointer?; 4] }
 
-  segment = descriptors.find_where(each => each.kind is :stack and each.ring == ring)
-    else panic("a ring that has code has a stack")
-  Pointer(descriptors, Address {
-    segment: u16(segment),
-    offset: descriptors[segment].limit,
-    trust: ring,
-  })
+pub spec fn Stacks.matches(self, descriptors: [Descriptor]) -> Bool {
+  every ring: Ring {
+    if @by_ring[ring] is some(stack) { stack.is_stack_of(descriptors, ring) }
+  }
+}
+
+pub fn Stacks.new(descriptors: [Descriptor]) -> Stacks {
+  claim result.matches(descriptors)
+
+  var stacks = Stacks { by_ring: [none; 4] }
+  for segment, entry in descriptors {
+    if entry.kind is :stack {
+      top = Address { segment: u16(segment), offset: entry.limit, trust: entry.ring }
+      stacks.by_ring[entry.ring] = Pointer(descriptors, top)
+    }
+  }
+
+  stacks
+}
+
+pub fn Stacks.of(self, ring: Ring) -> Pointer {
+  @by_ring[ring] else panic("a ring that has code has a stack")
 }
 
 // Another offset in the same segment needs no new details.
