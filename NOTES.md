@@ -13,3 +13,10 @@ SPEC.md leaves these open. Each has the answer that the package gives today.
 4. No code reads or writes past a segment's limit, or in a segment that its ring has no right to.
 5. The segment details that are kept ready never give a different answer from the segment table.
 6. No program's bytes can crash or hang the host. A run ends with a result, an exact fault, or its steps used up.
+
+## Other rules
+PROCESSOR.md defines the instructions, the checks and the assembly language. Beyond that:
+- A jump past the end of its segment succeeds, and the fault is reported at its destination.
+- `max_call_depth` counts plain calls and gate calls together, and is 65,536 unless the program sets it.
+- A gate checks an argument's declared length, but doesn't confine the receiver to it. The receiver can reach whatever the first caller could in that segment.
+- A machine reserves its segments' limits, and a quarter more for tags, when it's made. A host that takes segment tables or assembly from strangers should check those limits first.
