@@ -2,11 +2,11 @@
 
 import ./fault { Access, Reason }
 import ./instruction {
-  Instruction, Operands, Position, Source, Target, Transfer, last_position, stack_register,
-  zero_register,
+  AddressSource, Instruction, Operands, Position, Source, Target, Transfer, last_position,
+  stack_register, zero_register,
 }
 import ./memory { Memory, Width }
-import ./program { Location, Mode, Ring, word_size }
+import ./program { Location, Ring, word_size }
 import ./segments { Address, Descriptor, Pointer }
 
 pub data Core {
@@ -31,7 +31,8 @@ pub data Context {
 // An instruction that the core leaves to the machine. The core stays at that instruction.
 pub type Exit = halt(Int) | enter(u32) | leave
 
-// Every address register agrees with the table, and none is trusted more than the running ring.
+// Memory and the address registers agree with the table, sp is in the running ring's own stack, and
+// no address register is trusted more than that ring.
 pub spec fn Core.is_sound(self, descriptors: [Descriptor], ring: Ring) -> Bool {
   segments.are_apart(descriptors)
     and @memory.matches(descriptors)
@@ -94,7 +95,11 @@ inline fn Core.execute(edit self, instruction: Instruction, context: Context) ->
     }
   }
 
+  // No address gains trust.
   claim if succeeds { keeps_trust(instruction, old self, self) }
+  claim every register: AddressSource {
+    address_target(instruction) == register or @trust(register) == (old self).trust(register)
+  }
 
   var next = @next + 1
   match instruction {
@@ -273,10 +278,15 @@ spec fn keeps_trust(instruction: Instruction, before: Core, after: Core) -> Bool
     }
     :pop_address(target) =>
       before.memory.tag(stack, before.top()) is some(stored) and after.trust(target) >= stored
-    :make_address(_, _) => true
-    else => every register in 0..=stack_register {
-      after.trust(u8(register)) == before.trust(u8(register))
-    }
+    else => true
+  }
+}
+
+spec fn address_target(instruction: Instruction) -> u8? {
+  match instruction {
+    :move_address(op) | :load_address(op) => op.register
+    :make_address(target, _) | :pop_address(target) => target
+    else => none
   }
 }
 

@@ -159,6 +159,12 @@ fn Machine.enter(edit self, number: u32) fails Reason {
     byte == (old @core.memory.bytes)[at] or @descriptors[@address(stack_register).segment].holds(at)
   }
 
+  claim every word, tag in @core.memory.tags {
+    tag == (old @core.memory.tags)[word]
+      or (@ring() != (old self).ring()
+        and 0 <= word - @core.pointers[stack_register].word() < @gates[number].parameters.size)
+  }
+
   gate = @gates.get(number) else fail :no_such_gate(number)
   gate.check_caller(number, @ring())
   if @callers.size + @core.returns.size >= @max_call_depth { fail :calls_too_deep }
@@ -191,6 +197,12 @@ fn Machine.enter(edit self, number: u32) fails Reason {
 
 fn Machine.leave(edit self) fails Reason {
   claim if fails { self == old self }
+
+  // A return never goes inward, and gives no address more trust.
+  claim @ring() >= (old self).ring() and @core.memory == old @core.memory
+  claim every register, pointer in @core.pointers {
+    pointer.address.trust >= (old @core.pointers)[register].address.trust
+  }
 
   caller = @callers.pop() else fail :nothing_to_return_to
   @segment = caller.segment

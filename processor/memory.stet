@@ -113,30 +113,26 @@ pub spec fn Memory.has_copies(
   to: Pointer,
   count: Int,
 ) -> Bool {
-  source = (from.base + from.address.offset) / word_size
-  target = (to.base + to.address.offset) / word_size
   every i in 0..count {
-    if @tags.get(target + i) is some(some(trust)) {
-      before.tags.get(source + i) is some(some(stored)) and trust >= max(stored, from.address.trust)
+    if @tags.get(to.word() + i) is some(some(trust)) {
+      before.tags.get(from.word() + i) is some(some(stored))
+        and trust >= max(stored, from.address.trust)
     }
   }
 }
 
 // Copies words between two stacks. An address loses trust just as it would if it were loaded.
 pub fn Memory.copy_words(edit self, from: Pointer, to: Pointer, count: Size) fails Reason {
-  spec first_source = (from.base + from.address.offset) / word_size
-  spec first_target = (to.base + to.address.offset) / word_size
-
   claim if fails { self == old self }
   claim every at, byte in @bytes {
-    byte == (old @bytes)[at] or first_target * word_size <= at < (first_target + count) * word_size
+    byte == (old @bytes)[at] or to.word() * word_size <= at < (to.word() + count) * word_size
   }
 
   claim every bound: Int {
     if (old self).names_segments_below(bound) { @names_segments_below(bound) }
   }
 
-  claim if succeeds and (first_source - first_target).abs() >= count {
+  claim if succeeds and (from.word() - to.word()).abs() >= count {
     @has_copies(old self, from, to, count)
   }
 

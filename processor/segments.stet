@@ -87,6 +87,9 @@ pub spec fn Pointer.matches(self, descriptors: [Descriptor]) -> Bool {
       == (if entry.allows(:write, @address.trust) { Int(entry.limit) } else { no_access })
 }
 
+// Which word of memory it points into.
+pub spec fn Pointer.word(self) -> Int { (@base + @address.offset) / word_size }
+
 // The one test against a ready limit gives just the answer that the table would.
 pub proof fn locating_follows_the_table(
   descriptors: [Descriptor],
