@@ -101,6 +101,22 @@ inline fn Core.execute(edit self, instruction: Instruction, context: Context) ->
     address_target(instruction) == register or @trust(register) == (old self).trust(register)
   }
 
+  // What's loaded is what's in memory, and an address keeps its segment and offset as it moves.
+  claim if succeeds { moves_numbers(instruction, old self, self) }
+  claim if succeeds { moves_addresses(instruction, context.ring, old self, self) }
+  claim every register in 0..stack_register {
+    address_target(instruction) == u8(register) or @pointers[register] == (old @pointers)[register]
+  }
+
+  // No address can be forged or altered. A word holds a new one only if one was just stored there.
+  claim every word in 0..@memory.tags.size {
+    @memory.address_in(word) is none
+      or @memory.address_in(word) == (old @memory).address_in(word)
+      or (instruction is :store_address(_) | :push_address(_)
+        and needed is some(access)
+        and word == (context.descriptors[access.segment].base + access.offset) / word_size)
+  }
+
   var next = @next + 1
   match instruction {
     :invalid => fail :bad_instruction
@@ -215,6 +231,11 @@ inline fn Core.store(edit self, transfer: Transfer<Source>, width: Width) fails 
 
 // The sum wraps like the processor's other arithmetic, and it's the result that is checked.
 fn Core.offset_of<Register>(self, transfer: Transfer<Register>) -> Int {
+  spec exact =
+    @pointers[transfer.base].address.offset + @numbers[transfer.index] + transfer.constant
+
+  claim result == exact or (result - exact).abs() == 1 << 64
+
   start = Int(@pointers[transfer.base].address.offset) + transfer.constant
   start +% @numbers[transfer.index]
 }
@@ -281,6 +302,50 @@ spec fn keeps_trust(instruction: Instruction, before: Core, after: Core) -> Bool
     else => true
   }
 }
+
+// Whether a number that's loaded or stored is the same in its register as in the bytes that the
+// instruction uses. A number that's stored is never taken for an address.
+spec fn moves_numbers(instruction: Instruction, before: Core, after: Core) -> Bool {
+  access = before.access_of(instruction) else return true
+  match instruction {
+    :load8(op) | :load16(op) | :load32(op) | :load64(op) => u64.wrap(after.numbers[op.register])
+      == before.memory.number_at(before.pointers[op.base], access.offset, access.size)
+    :pop(target) => u64.wrap(after.numbers[target])
+      == before.memory.number_at(before.pointers[stack_register], access.offset, access.size)
+    :store8(op) | :store16(op) | :store32(op) | :store64(op) =>
+      after.holds_number(before.pointers[op.base], access, before.numbers[op.register])
+    :push(source) =>
+      after.holds_number(before.pointers[stack_register], access, before.numbers[source])
+    else => true
+  }
+}
+
+spec fn Core.holds_number(self, pointer: Pointer, access: Access, number: Int) -> Bool {
+  @memory.number_at(pointer, access.offset, access.size) == memory.low_bytes(number, access.size)
+    and @memory.tag(pointer, access.offset) is none
+}
+
+// Whether an address that the instruction makes or moves is exactly the one that it should be.
+spec fn moves_addresses(instruction: Instruction, ring: Ring, before: Core, after: Core) -> Bool {
+  stack = before.pointers[stack_register]
+  match instruction {
+    :make_address(target, Location { segment, offset }) => after.address(target)
+      == Address { segment, offset, trust: ring }
+    :move_address(op) => after.address(op.register).segment == before.address(op.base).segment
+      and after.address(op.register).offset == before.offset_of(op)
+    :store_address(op) => after.memory.address_in(
+      (before.pointers[op.base].base + before.offset_of(op)) / word_size
+    ) == before.address(op.register)
+    :push_address(source) =>
+      after.memory.address_in(after.pointers[stack_register].word()) == before.address(source)
+    :load_address(op) => after.address(op.register)
+      == before.memory.address_at(before.pointers[op.base], before.offset_of(op))
+    :pop_address(target) => after.address(target) == before.memory.address_at(stack, before.top())
+    else => true
+  }
+}
+
+spec fn Core.address(self, register: u8) -> Address { @pointers[register].address }
 
 spec fn address_target(instruction: Instruction) -> u8? {
   match instruction {

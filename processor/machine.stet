@@ -154,6 +154,16 @@ fn Machine.enter(edit self, number: u32) fails Reason {
     )
   }
 
+  // The arguments arrive as they were pushed, and an address keeps its segment and offset.
+  claim if @ring() != (old self).ring() {
+    @core.memory.has_same_words(
+      old @core.memory,
+      (old @core.pointers)[stack_register],
+      @core.pointers[stack_register],
+      @gates[number].parameters.size,
+    )
+  }
+
   // It writes nothing but the stack that it switches to.
   claim every at, byte in @core.memory.bytes {
     byte == (old @core.memory.bytes)[at] or @descriptors[@address(stack_register).segment].holds(at)
@@ -202,6 +212,13 @@ fn Machine.leave(edit self) fails Reason {
   claim @ring() >= (old self).ring() and @core.memory == old @core.memory
   claim every register, pointer in @core.pointers {
     pointer.address.trust >= (old @core.pointers)[register].address.trust
+  }
+
+  // It changes nothing else about an address in a0 to a7, and no number.
+  claim if succeeds {
+    @core.numbers == old @core.numbers and every register in 0..stack_register {
+      @address(u8(register)) == (old self).address(u8(register)).held_by(@ring())
+    }
   }
 
   caller = @callers.pop() else fail :nothing_to_return_to

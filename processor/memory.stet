@@ -29,12 +29,43 @@ spec fn Memory.segment_in(self, word: Int) -> Int {
   if 0 <= at and at + 2 <= @bytes.size { @bytes[at] + 256 * @bytes[at + 1] } else { 0 }
 }
 
+spec fn Memory.offset_in(self, word: Int) -> Int {
+  at = word * word_size
+  if 0 <= at and at + 4 <= @bytes.size { @bytes.load_le32(at) } else { 0 }
+}
+
 pub spec fn Memory.tag(self, pointer: Pointer, offset: Int) -> Ring? {
   try @tags.get((pointer.base + offset) / word_size)
 }
 
+// The address that a word holds, or none if it holds a number.
+pub spec fn Memory.address_in(self, word: Int) -> Address? {
+  trust = try try @tags.get(word)
+  Address { segment: u16(@segment_in(word)), offset: u32(@offset_in(word)), trust }
+}
+
+// The same, as it's loaded through a pointer, whose trust it can't exceed.
+pub spec fn Memory.address_at(self, pointer: Pointer, offset: Int) -> Address? {
+  stored = try @address_in((pointer.base + offset) / word_size)
+  stored.held_by(pointer.address.trust)
+}
+
+// The unsigned number that's made of the `width` bytes at an offset, lowest byte first.
+pub spec fn Memory.number_at(self, pointer: Pointer, offset: Int, width: Int) -> Int {
+  at = pointer.base + offset
+  if at < 0 or at + width > @bytes.size { return 0 }
+  match width {
+    1 => @bytes[at]
+    2 => @bytes.load_le16(at)
+    4 => @bytes.load_le32(at)
+    8 => @bytes.load_le64(at)
+    else => 0
+  }
+}
+
 pub fn Memory.new(descriptors: [Descriptor], sources: [Segment]) -> Memory {
   claim if segments.are_apart(descriptors) { result.matches(descriptors) }
+  claim every tag in result.tags { tag is none }
 
   size = segments.memory_size(descriptors)
   var bytes = List.filled(size, u8(0))
@@ -52,6 +83,8 @@ pub fn Memory.bytes_of(self, entry: Descriptor) -> [u8] {
 }
 
 pub inline fn Memory.load(self, pointer: Pointer, offset: Int, width: Width) -> Int fails Reason {
+  claim if succeeds { u64.wrap(result) == @number_at(pointer, offset, width) }
+
   at = locate_aligned(pointer, :read, offset, width)
   match width {
     1 => @bytes[at]
@@ -64,6 +97,9 @@ pub inline fn Memory.load(self, pointer: Pointer, offset: Int, width: Width) -> 
 pub inline fn Memory.store(edit self, pointer: Pointer, offset: Int, width: Width, number: Int)
     fails Reason {
   claim if succeeds { @tag(pointer, offset) is none }
+  claim if succeeds {
+    @number_at(pointer, offset, width) == low_bytes(number, width)
+  }
 
   at = locate_aligned(pointer, :write, offset, width)
   match width {
@@ -76,6 +112,15 @@ pub inline fn Memory.store(edit self, pointer: Pointer, offset: Int, width: Widt
   @tags[at / word_size] = none
 }
 
+pub spec fn low_bytes(number: Int, width: Int) -> Int {
+  match width {
+    1 => u8.wrap(number)
+    2 => u16.wrap(number)
+    4 => u32.wrap(number)
+    else => u64.wrap(number)
+  }
+}
+
 // Returns none if the word holds a number. Whoever chose the pointer also chose which address is
 // found there, so that address is trusted no more than the pointer is.
 pub inline fn Memory.find_address(self, pointer: Pointer, offset: Int) -> Address? fails Reason {
@@ -84,6 +129,8 @@ pub inline fn Memory.find_address(self, pointer: Pointer, offset: Int) -> Addres
       and @tag(pointer, offset) is some(stored)
       and address.trust >= stored
   }
+
+  claim if succeeds and pointer.base % word_size == 0 { result == @address_at(pointer, offset) }
 
   at = locate_aligned(pointer, :read, offset, word_size)
   trust = max(try @tags[at / word_size], pointer.address.trust)
@@ -99,6 +146,9 @@ pub inline fn Memory.load_address(self, pointer: Pointer, offset: Int) -> Addres
 pub inline fn Memory.store_address(edit self, pointer: Pointer, offset: Int, address: Address)
     fails Reason {
   claim if succeeds { @tag(pointer, offset) == address.trust }
+  claim if succeeds and pointer.base % word_size == 0 {
+    @address_in((pointer.base + offset) / word_size) == address
+  }
 
   at = locate_aligned(pointer, :write, offset, word_size)
   @bytes.store_le64(at, u64(address.segment) << 32 | u64(address.offset))
@@ -121,6 +171,27 @@ pub spec fn Memory.has_copies(
   }
 }
 
+// Whether the words at `to` are those that were at `from`: each has the same bytes, a number is
+// still a number, and an address is the one that loading it through `from` would have given.
+pub spec fn Memory.has_same_words(
+  self,
+  before: Memory,
+  from: Pointer,
+  to: Pointer,
+  count: Int,
+) -> Bool {
+  every i in 0..count {
+    @number_in(to.word() + i) == before.number_in(from.word() + i)
+      and @address_in(to.word() + i)
+        == before.address_in(from.word() + i).map(stored => stored.held_by(from.address.trust))
+  }
+}
+
+pub spec fn Memory.number_in(self, word: Int) -> Int {
+  at = word * word_size
+  if 0 <= at and at + word_size <= @bytes.size { @bytes.load_le64(at) } else { 0 }
+}
+
 // Copies words between two stacks. An address loses trust just as it would if it were loaded.
 pub fn Memory.copy_words(edit self, from: Pointer, to: Pointer, count: Size) fails Reason {
   claim if fails { self == old self }
@@ -133,7 +204,7 @@ pub fn Memory.copy_words(edit self, from: Pointer, to: Pointer, count: Size) fai
   }
 
   claim if succeeds and (from.word() - to.word()).abs() >= count {
-    @has_copies(old self, from, to, count)
+    @has_copies(old self, from, to, count) and @has_same_words(old self, from, to, count)
   }
 
   source = locate(from, :read, from.address.offset, count * word_size) / word_size
@@ -141,6 +212,7 @@ pub fn Memory.copy_words(edit self, from: Pointer, to: Pointer, count: Size) fai
   for i in 0..count {
     invariant every k in 0..@tags.size { target <= k < target + i or @tags[k] == (old @tags)[k] }
     invariant if (source - target).abs() >= count { @has_copies(old self, from, to, i) }
+    invariant if (source - target).abs() >= count { @has_same_words(old self, from, to, i) }
 
     @bytes.store_le64((target + i) * word_size, @bytes.load_le64((source + i) * word_size))
     @tags[target + i] = @tags[source + i].map(trust => max(trust, from.address.trust))

@@ -7,6 +7,11 @@ import ./program { Kind, Mode, Ring, Segment, word_size }
 // rights of that ring, whichever ring is running.
 pub data Address { segment: u16, offset: u32, trust: Ring }
 
+// The same place, once this ring has held the address too.
+pub spec fn Address.held_by(self, ring: Ring) -> Address {
+  Address { ..self, trust: max(@trust, ring) }
+}
+
 // An entry in the segment table. Its bytes begin at `base` in the machine's memory.
 pub data Descriptor { base: Size, limit: u32, kind: Kind, ring: Ring, readers: Ring }
 

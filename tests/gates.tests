@@ -1,5 +1,5 @@
-import rings { Address, Location, stack_register }
-import ./helpers { machine_for, run }
+import rings { Address, Location, Machine, Segment, stack_register }
+import ./helpers { machine_for, run, with_stacks }
 
 test "a gate call switches ring and stack and copies the arguments, and its return drops them" {
   var machine = machine_for("""
@@ -53,4 +53,28 @@ test "a helper's code is the same in any ring, and each return finds its own cal
       ret
     """)
     == :halted(42)
+}
+
+test "an address keeps every bit of its segment and offset, in memory and through a gate" {
+  (segment, offset): (u16, u32) =
+    each((256, 0x1_0000), (0x8000, 0x8000_0000), (0xffff, 0xffff_ffff))
+  bytes = concat([segment.le_bytes(), offset.le_bytes()]).map(byte => "{byte}").join(", ")
+  var program = rings.assemble(with_stacks("""
+      bytes 0x3a, 0, {bytes}  ; addr a0
+      pusha a0
+      loada a1, [sp]
+      enter keep
+      halt r0
+    gate keep(word: read 0) at kernel callers 3
+    code kernel ring 0
+      load64 r0, [sp]
+      popa a2
+      ret
+    """))
+
+  program.segments.grow_to(65_536, Segment { name: "", kind: :variables, ring: 3, limit: 0 })
+  program.segments[segment].limit = offset
+  var machine = Machine(program)
+  expect machine.run(9) == :halted(Int(segment) << 32 | Int(offset))
+  expect machine.address(each(0, 1, 2)) == Address { segment, offset, trust: 3 }
 }
