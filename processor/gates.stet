@@ -18,6 +18,8 @@ pub spec fn ReadyGate.matches(self, descriptors: [Descriptor]) -> Bool {
   @entry.segment < descriptors.size
     and descriptors[@entry.segment].ring == @ring
     and @empty_stack.is_stack_of(descriptors, @ring)
+    and @empty_stack.is_empty_stack(descriptors)
+    and program.have_lengths(@parameters)
 }
 
 pub spec fn ReadyGate.describes(self, gate: Gate) -> Bool {
@@ -25,7 +27,9 @@ pub spec fn ReadyGate.describes(self, gate: Gate) -> Bool {
 }
 
 pub fn ReadyGate.new(gate: Gate, descriptors: [Descriptor], stacks: Stacks) -> ReadyGate {
-  proved require stacks.matches(descriptors)
+  proved require stacks.matches(descriptors) and program.have_lengths(gate.parameters)
+  proved require descriptors.get(gate.entry.segment) is some(entry) and stacks.has(entry.ring)
+  claim never panics
   claim result.describes(gate) and result.matches(descriptors)
 
   ring = descriptors[gate.entry.segment].ring

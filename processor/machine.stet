@@ -52,6 +52,29 @@ Machine is Equal
 pub type Outcome = halted(Int) | faulted(Fault) | out_of_steps
 
 pub fn Machine.new(program: Program) -> Machine fails BadProgram {
+  claim succeeds == program.is_valid()
+  claim never panics
+
+  // It begins at the program's start, with that ring's stack empty and no calls under way.
+  claim if succeeds {
+    result.location() == program.start
+      and result.callers.is_empty()
+      and result.core.returns.is_empty()
+      and result.core.pointers[stack_register].is_empty_stack(result.descriptors)
+  }
+
+  // Registers and memory begin as the program says, and no word holds an address.
+  claim if succeeds {
+    (every number in result.core.numbers { number == 0 })
+      and (every pointer in result.core.pointers {
+        pointer == result.core.pointers[stack_register]
+      })
+      and (every tag in result.core.memory.tags { tag is none })
+      and every i, entry in result.descriptors {
+        memory.has_contents(result.core.memory.bytes, entry, program.segments[i].contents)
+      }
+  }
+
   // The machine's tables say what the program's do.
   claim if succeeds {
     result.descriptors.size == program.segments.size
@@ -65,24 +88,26 @@ pub fn Machine.new(program: Program) -> Machine fails BadProgram {
 
   program.validate()
   descriptors = segments.lay_out(program.segments)
-  memory = Memory(descriptors, program.segments)
+  initial = Memory(descriptors, program.segments)
   stacks = Stacks(descriptors)
   stack = stacks.of(descriptors[program.start.segment].ring)
   Machine {
     descriptors,
-    code: descriptors.map(entry => code_of(entry, memory)),
+    code: descriptors.map(entry => code_of(entry, initial)),
     gates: program.gates.map(gate => ReadyGate(gate, descriptors, stacks)),
     max_call_depth: program.max_call_depth,
     segment: program.start.segment,
     core: Core {
       next: program.start.offset / word_size,
       pointers: [stack; stack_register + 1],
-      memory,
+      memory: initial,
     },
   }
 }
 
 fn code_of(entry: Descriptor, memory: Memory) -> List<Instruction> {
+  proved require entry.base + entry.limit <= memory.bytes.size
+  claim never panics
   claim result.size <= last_position
 
   if entry.kind is :code { instruction.decode_all(memory.bytes_of(entry)) } else { [] }

@@ -63,13 +63,29 @@ pub spec fn Memory.number_at(self, pointer: Pointer, offset: Int, width: Int) ->
   }
 }
 
+// Whether a segment has these bytes, followed by zeros.
+pub spec fn has_contents(bytes: [u8], entry: Descriptor, contents: [u8]) -> Bool {
+  every at in entry.base..entry.base + entry.limit {
+    bytes.get(at) == (contents.get(at - entry.base) else 0)
+  }
+}
+
 pub fn Memory.new(descriptors: [Descriptor], sources: [Segment]) -> Memory {
-  claim if segments.are_apart(descriptors) { result.matches(descriptors) }
+  proved require segments.are_apart(descriptors) and descriptors.size == sources.size
+  proved require every i, source in sources { source.contents.size <= descriptors[i].limit }
+  proved require segments.fit(descriptors)
+  claim never panics
+  claim result.matches(descriptors)
+  claim every i, source in sources { has_contents(result.bytes, descriptors[i], source.contents) }
   claim every tag in result.tags { tag is none }
 
   size = segments.memory_size(descriptors)
   var bytes = List.filled(size, u8(0))
   for index, source in sources {
+    invariant bytes.size == size
+    invariant every i in 0..index { has_contents(bytes, descriptors[i], sources[i].contents) }
+    invariant index == sources.size or every at in descriptors[index].base..size { bytes[at] == 0 }
+
     base = descriptors[index].base
     bytes[base..base + source.contents.size].copy_from(source.contents)
   }

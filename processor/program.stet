@@ -87,10 +87,23 @@ pub fn Program.find_segment(self, name: Str) -> Int? {
 }
 
 pub fn Program.validate(self) fails BadProgram {
+  claim succeeds == @is_valid()
+
   if @segments.size > max_segments { fail :too_many_segments }
 
   var has_stack = [false; 4]
-  for segment in @segments {
+  for done, segment in @segments {
+    invariant every i in 0..done { @segments[i].is_well_formed() }
+    invariant every ring: Ring {
+      has_stack[ring] == any i in 0..done { @segments[i].is_stack_of(ring) }
+    }
+
+    invariant every j in 0..done {
+      every i in 0..j {
+        not (@segments[j].kind is :stack and @segments[i].is_stack_of(@segments[j].ring))
+      }
+    }
+
     if segment.contents.size > segment.limit { fail :contents_past_limit(segment.name) }
     if segment.kind is :code | :stack and segment.limit % word_size != 0 {
       fail :partial_word(segment.name)
@@ -123,4 +136,48 @@ fn Gate.lengths_are_numbers(self) -> Bool {
 fn Program.has_instruction_at(self, location: Location) -> Bool {
   segment = @segments.get(location.segment) else return false
   segment.kind is :code and location.offset < segment.limit and location.offset % word_size == 0
+}
+
+// What a program has to be for a machine to be made from it.
+pub spec fn Program.is_valid(self) -> Bool {
+  @segments.size <= max_segments
+    and (every segment in @segments { segment.is_well_formed() })
+    and @has_no_second_stack()
+    and (every segment in @segments { segment.kind != :code or @has_stack(segment.ring) })
+    and @is_instruction(@start)
+    and every gate in @gates {
+      @is_instruction(gate.entry) and have_lengths(gate.parameters)
+    }
+}
+
+spec fn Segment.is_well_formed(self) -> Bool {
+  @contents.size <= @limit and (@kind is :constants | :variables or @limit % word_size == 0)
+}
+
+spec fn Segment.is_stack_of(self, ring: Ring) -> Bool { @kind is :stack and @ring == ring }
+
+spec fn Program.has_stack(self, ring: Ring) -> Bool {
+  any segment in @segments { segment.is_stack_of(ring) }
+}
+
+spec fn Program.has_no_second_stack(self) -> Bool {
+  every j, later in @segments {
+    every i in 0..j {
+      not (later.kind is :stack and @segments[i].is_stack_of(later.ring))
+    }
+  }
+}
+
+spec fn Program.is_instruction(self, location: Location) -> Bool {
+  @segments.get(location.segment) is some(segment)
+    and segment.kind is :code
+    and location.offset % word_size == 0
+    and location.offset + word_size <= segment.limit
+}
+
+// Each length that's taken from another parameter is taken from a number.
+pub spec fn have_lengths(parameters: [Parameter]) -> Bool {
+  every parameter in parameters {
+    if parameter is :address(_, :argument(index)) { parameters.get(index) is some(:number) }
+  }
 }

@@ -1,7 +1,7 @@
 // The segment table, and the address registers that keep its details ready.
 
 import ./fault { Access, Refusal }
-import ./program { Kind, Mode, Ring, Segment, word_size }
+import ./program { Kind, Mode, Ring, Segment, max_segments, word_size }
 
 // `trust` is the least trusted ring that has held the address. Each access through it has the
 // rights of that ring, whichever ring is running.
@@ -39,9 +39,16 @@ pub spec fn are_apart(descriptors: [Descriptor]) -> Bool {
   }
 }
 
+// Each segment takes at most 4 GiB, so no sum of their sizes overflows.
+pub spec fn fit(descriptors: [Descriptor]) -> Bool {
+  descriptors.size <= max_segments and every i, entry in descriptors { entry.base <= i * (1 << 32) }
+}
+
 // Places the segments one after another, each at a whole word.
 pub fn lay_out(segments: [Segment]) -> List<Descriptor> {
-  claim result.size == segments.size and are_apart(result)
+  proved require segments.size <= max_segments
+  claim never panics
+  claim result.size == segments.size and are_apart(result) and fit(result)
   claim every i, entry in result { entry.describes(segments[i]) }
 
   var descriptors = List<Descriptor>()
@@ -126,7 +133,16 @@ pub fn Pointer.new(descriptors: [Descriptor], address: Address) -> Pointer {
 
 pub spec fn Pointer.is_stack_of(self, descriptors: [Descriptor], ring: Ring) -> Bool {
   entry = descriptors.get(@address.segment) else return false
-  @matches(descriptors) and @address.trust == ring and entry.kind is :stack and entry.ring == ring
+  @matches(descriptors)
+    and @address.trust == ring
+    and entry.kind is :stack
+    and entry.ring == ring
+    and @address.offset <= entry.limit
+    and @address.offset % word_size == 0
+}
+
+pub spec fn Pointer.is_empty_stack(self, descriptors: [Descriptor]) -> Bool {
+  descriptors.get(@address.segment) is some(entry) and @address.offset == entry.limit
 }
 
 // The empty stack of each ring that has one.
@@ -134,12 +150,20 @@ pub type Stacks { by_ring: [Pointer?; 4] }
 
 pub spec fn Stacks.matches(self, descriptors: [Descriptor]) -> Bool {
   every ring: Ring {
-    if @by_ring[ring] is some(stack) { stack.is_stack_of(descriptors, ring) }
+    if @by_ring[ring] is some(stack) {
+      stack.is_stack_of(descriptors, ring) and stack.is_empty_stack(descriptors)
+    }
   }
 }
 
+pub spec fn Stacks.has(self, ring: Ring) -> Bool { @by_ring[ring] is not none }
+
 pub fn Stacks.new(descriptors: [Descriptor]) -> Stacks {
+  proved require every entry in descriptors { entry.kind != :stack or entry.limit % word_size == 0 }
+  proved require descriptors.size <= max_segments
+  claim never panics
   claim result.matches(descriptors)
+  claim every entry in descriptors { entry.kind != :stack or result.has(entry.ring) }
 
   var stacks = Stacks { by_ring: [none; 4] }
   for segment, entry in descriptors {
