@@ -35,6 +35,7 @@ pub type Machine {
   claim every gate in @gates {
     gate.matches(@descriptors) and gate.entry.offset % word_size == 0
   }
+  claim segments.have_one_stack_each(@descriptors)
   claim every caller in @callers { caller.matches(@descriptors) }
 
   claim every method {
@@ -162,6 +163,9 @@ fn Machine.enter(edit self, number: u32) fails Reason {
   proved require @core.next < last_position
   claim never panics
 
+  // A gate call goes through if it passes every check, and only then.
+  claim succeeds == (old self).may_enter(number)
+
   // A gate call that fails any check leaves both stacks, the ring and all else unchanged.
   claim if fails { self == old self }
 
@@ -228,6 +232,20 @@ fn Machine.enter(edit self, number: u32) fails Reason {
 
   @segment = gate.entry.segment
   @core.next = gate.entry.offset / word_size
+}
+
+// The checks that PROCESSOR.md lists for a gate call.
+spec fn Machine.may_enter(self, number: u32) -> Bool {
+  gate = @gates.get(number) else return false
+  inner = @descriptors.get(gate.entry.segment) else return false
+  (stack, count) = (@core.pointers[stack_register], gate.parameters.size)
+  inner.ring <= @ring() <= gate.callers
+    and @callers.size + @core.returns.size < @max_call_depth
+    and stack.has_words(@descriptors, count)
+    and gates.are_fair(@core.memory, stack, gate.parameters, @descriptors)
+    and (inner.ring == @ring() or every entry in @descriptors {
+      if entry.kind is :stack and entry.ring == inner.ring { count * word_size <= entry.limit }
+    })
 }
 
 fn Machine.leave(edit self) fails Reason {

@@ -39,6 +39,17 @@ pub spec fn are_apart(descriptors: [Descriptor]) -> Bool {
   }
 }
 
+// No ring has a second stack.
+pub spec fn have_one_stack_each(descriptors: [Descriptor]) -> Bool {
+  every j, later in descriptors {
+    every i in 0..j {
+      not (later.kind is :stack
+        and descriptors[i].kind is :stack
+        and descriptors[i].ring == later.ring)
+    }
+  }
+}
+
 // Each segment takes at most 4 GiB, so no sum of their sizes overflows.
 pub spec fn fit(descriptors: [Descriptor]) -> Bool {
   descriptors.size <= max_segments and every i, entry in descriptors { entry.base <= i * (1 << 32) }
@@ -143,6 +154,12 @@ pub spec fn Pointer.is_stack_of(self, descriptors: [Descriptor], ring: Ring) -> 
 
 pub spec fn Pointer.is_empty_stack(self, descriptors: [Descriptor]) -> Bool {
   descriptors.get(@address.segment) is some(entry) and @address.offset == entry.limit
+}
+
+// Whether at least this many words have been pushed on a stack.
+pub spec fn Pointer.has_words(self, descriptors: [Descriptor], count: Int) -> Bool {
+  descriptors.get(@address.segment) is some(entry)
+    and @address.offset + count * word_size <= entry.limit
 }
 
 // The empty stack of each ring that has one.

@@ -1,5 +1,5 @@
-import rings { Address, Location, Machine, Segment, stack_register }
-import ./helpers { machine_for, run, with_stacks }
+import rings { Address, Location, Machine, Outcome, Program, Segment, stack_register }
+import ./helpers { access, machine_for, run, with_stacks }
 
 test "a gate call switches ring and stack and copies the arguments, and its return drops them" {
   var machine = machine_for("""
@@ -77,4 +77,37 @@ test "an address keeps every bit of its segment and offset, in memory and throug
   var machine = Machine(program)
   expect machine.run(9) == :halted(Int(segment) << 32 | Int(offset))
   expect machine.address(each(0, 1, 2)) == Address { segment, offset, trust: 3 }
+}
+
+// Passes 300 buffers to the kernel. Each is the app's own, apart from the one at `odd_one`.
+fn call_with_many(odd_one: Int, replacement: Str) -> Program {
+  parameters = List.filled_by(300, i => "buffer{i}: write 8").join(", ")
+  pushes =
+    List.filled_by(300, i => if i == odd_one { "{replacement}\npusha a1" } else { "pusha a0" })
+  rings.assemble("""
+    stack outer ring 3 limit 2400
+    stack inner ring 0 limit 2400
+    start app
+    code app ring 3
+      addr a0, outer
+      {pushes.join("\n")}
+      enter take_many
+    gate take_many({parameters}) at kernel callers 3
+    code kernel ring 0
+      halt zero
+    """)
+}
+
+test "every argument of a long list is checked" {
+  position = each(0, 3, 8, 64, 256, 299)
+  expect ending_of(call_with_many(position, "lea a1, [a0 + 2392]")) == :halted(0)
+  expect ending_of(call_with_many(position, "lea a1, [a0 + 2393]")) is :faulted(fault)
+    and fault.reason == :argument_refused(position, :past_limit, access(:write, 0, 2393, 8, 3))
+  expect ending_of(call_with_many(position, "addr a1, inner")) is :faulted(fault)
+    and fault.reason == :argument_refused(position, :too_little_trust, access(:write, 1, 0, 8, 3))
+}
+
+fn ending_of(program: Program) -> Outcome {
+  var machine = Machine(program)
+  machine.run(1000)
 }
