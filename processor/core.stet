@@ -46,6 +46,7 @@ pub spec fn Core.is_sound(self, descriptors: [Descriptor], ring: Ring) -> Bool {
 pub fn Core.run(edit self, code: [Instruction], context: Context, edit steps_left: Size) -> Exit?
     fails Reason {
   proved require @is_sound(context.descriptors, context.ring) and code.size <= last_position
+  proved require context.outer_returns <= @returns.size
   claim @is_sound(context.descriptors, context.ring)
   claim steps_left <= old steps_left
   claim if succeeds and result is not none { steps_left > 0 and @next < code.size }
@@ -53,6 +54,21 @@ pub fn Core.run(edit self, code: [Instruction], context: Context, edit steps_lef
 
   // Whatever the code does, it changes no byte of a segment that its ring may not write.
   claim spares_others(context, old @memory.bytes, @memory.bytes)
+
+  // It stops at the instruction that asks for an exit, and does so at once if that's the first.
+  claim if succeeds and result is some(exit) { @exit_for(code[@next], context) == exit }
+  claim if old steps_left > 0
+      and code.get(old @next) is some(first)
+      and (old self).exit_for(first, context) is some(exit) {
+    succeeds and result == exit and self == old self and steps_left == old steps_left
+  }
+
+  claim if old steps_left == 0 { succeeds and result is none }
+  claim if steps_left == old steps_left { self == old self }
+
+  // The return addresses from before the last gate call are neither used nor changed.
+  claim context.outer_returns <= @returns.size
+    and every i in 0..context.outer_returns { @returns[i] == (old @returns)[i] }
 
   while steps_left > 0 {
     instruction = code.get(@next) else fail :past_end_of_code
@@ -116,6 +132,14 @@ inline fn Core.execute(edit self, instruction: Instruction, context: Context) ->
         and needed is some(access)
         and word == (context.descriptors[access.segment].base + access.offset) / word_size)
   }
+
+  // Only `halt`, `enter` and a gate call's `ret` are left to the machine, and they always are.
+  spec asked = (old self).exit_for(instruction, context)
+
+  claim if succeeds { result == asked } else { asked is none }
+
+  // A `ret` lands just after the latest `call` that hasn't returned.
+  claim if succeeds and result is none { keeps_returns(instruction, old self, self) }
 
   var next = @next + 1
   match instruction {
@@ -346,6 +370,24 @@ spec fn moves_addresses(instruction: Instruction, ring: Ring, before: Core, afte
 }
 
 spec fn Core.address(self, register: u8) -> Address { @pointers[register].address }
+
+pub spec fn Core.exit_for(self, instruction: Instruction, context: Context) -> Exit? {
+  match instruction {
+    :halt(source) => :halt(@numbers[source])
+    :enter(gate) => :enter(gate)
+    :leave if @returns.size <= context.outer_returns => :leave
+    else => none
+  }
+}
+
+spec fn keeps_returns(instruction: Instruction, before: Core, after: Core) -> Bool {
+  match instruction {
+    :call(destination) =>
+      after.next == destination and after.returns == before.returns + [before.next + 1]
+    :leave => before.returns == after.returns + [after.next]
+    else => after.returns == before.returns
+  }
+}
 
 spec fn address_target(instruction: Instruction) -> u8? {
   match instruction {

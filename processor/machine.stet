@@ -48,6 +48,16 @@ pub type Machine {
     every i in 0..j { @callers[i].ring() >= @callers[j].ring() }
   }
 
+  // Each gate call will return to the instruction after its `enter`, and to the plain calls that
+  // were under way there.
+  claim every caller in @callers {
+    @code[caller.segment].get(caller.next - 1) is some(:enter(_))
+      and caller.returns <= @core.returns.size
+  }
+  claim every j in 0..@callers.size {
+    every i in 0..j { @callers[i].returns <= @callers[j].returns }
+  }
+
 Machine is Equal
 
 pub type Outcome = halted(Int) | faulted(Fault) | out_of_steps
@@ -120,9 +130,30 @@ pub fn Machine.run(edit self, max_steps: Size) -> Outcome {
   claim terminates
   claim never panics
 
+  // The rules for a gate call, as a host sees them when it takes one step at a time.
+  claim if max_steps == 1 and (old self).next_instruction() is some(:enter(number)) {
+    if (old self).may_enter(number) {
+      result is :out_of_steps and @location() == @gates[number].entry
+    } else {
+      result is :faulted(_) and self == old self
+    }
+  }
+
+  claim if max_steps == 1 and @ring() < (old self).ring() {
+    (old self).next_instruction() is some(:enter(_))
+  }
+
   var steps_left = max_steps
   loop {
     decreases steps_left
+    invariant steps_left <= max_steps and (steps_left < max_steps or self == old self)
+    invariant if max_steps == 1 and steps_left == 0 {
+      if (old self).next_instruction() is some(:enter(number)) {
+        (old self).may_enter(number) and @location() == @gates[number].entry
+      } else {
+        @ring() >= (old self).ring()
+      }
+    }
 
     ending = @run_segment(edit steps_left) catch reason {
       return :faulted(Fault { reason, ring: @ring(), location: @location() })
@@ -134,11 +165,30 @@ pub fn Machine.run(edit self, max_steps: Size) -> Outcome {
 
 // Runs up to and including the next gate call or its return. Returns none if the run goes on.
 fn Machine.run_segment(edit self, edit steps_left: Size) -> Outcome? fails Reason {
-  // Less trusted code enters an inner ring only at the entry of a gate that's open to it.
+  // Less trusted code enters an inner ring only at the entry of the gate that its `enter` names,
+  // and only if that's open to it.
   claim if @ring() < (old self).ring() {
-    any gate in @gates {
-      @location() == gate.entry and (old self).ring() <= gate.callers
+    @callers.last() is some(caller)
+      and @callers == old @callers + [caller]
+      and caller.segment == old @segment
+      and @code[caller.segment][caller.next - 1] is :enter(number)
+      and @gates.get(number) is some(gate)
+      and @location() == gate.entry
+      and (old self).ring() <= gate.callers
+  }
+
+  // A fair gate call is made, and any other is a fault that changes nothing.
+  claim if old steps_left > 0 and (old self).next_instruction() is some(:enter(number)) {
+    if (old self).may_enter(number) {
+      succeeds and result is none and @location() == @gates[number].entry
+    } else {
+      fails and self == old self
     }
+  }
+
+  claim if old steps_left == 0 { succeeds and result == :out_of_steps and self == old self }
+  claim if old steps_left == 1 and @ring() < (old self).ring() {
+    (old self).next_instruction() is some(:enter(_))
   }
 
   context = Context {
@@ -159,8 +209,10 @@ fn Machine.run_segment(edit self, edit steps_left: Size) -> Outcome? fails Reaso
   none
 }
 
+spec fn Machine.next_instruction(self) -> Instruction? { @code[@segment].get(@core.next) }
+
 fn Machine.enter(edit self, number: u32) fails Reason {
-  proved require @core.next < last_position
+  proved require @next_instruction() is some(:enter(named)) and named == number
   claim never panics
 
   // A gate call goes through if it passes every check, and only then.
@@ -168,6 +220,30 @@ fn Machine.enter(edit self, number: u32) fails Reason {
 
   // A gate call that fails any check leaves both stacks, the ring and all else unchanged.
   claim if fails { self == old self }
+
+  // It arrives at that gate's entry, with the caller's numbers and plain calls as they were.
+  claim if succeeds { @location() == @gates[number].entry }
+  claim @core.numbers == old @core.numbers and @core.returns == old @core.returns
+
+  // An inner ring's stack starts afresh, with just the arguments on it.
+  claim if @ring() != (old self).ring() {
+    sp = @address(stack_register)
+    sp.offset + @gates[number].parameters.size * word_size == @descriptors[sp.segment].limit
+  } else {
+    @address(stack_register) == (old self).address(stack_register)
+  }
+
+  // It will return to the next instruction, with the arguments dropped from the caller's stack.
+  claim if succeeds {
+    sp = (old self).address(stack_register)
+    @callers.last() is some(caller)
+      and @callers == old @callers + [caller]
+      and caller.segment == old @segment
+      and caller.next == old @core.next + 1
+      and caller.returns == @core.returns.size
+      and caller.stack.address.segment == sp.segment
+      and caller.stack.address.offset == sp.offset + @gates[number].parameters.size * word_size
+  }
 
   // An address gains no trust by going inward, whether in a register or as an argument.
   claim every register in 0..stack_register {
@@ -249,7 +325,19 @@ spec fn Machine.may_enter(self, number: u32) -> Bool {
 }
 
 fn Machine.leave(edit self) fails Reason {
+  proved require @callers.last() is none
+    or @core.returns.size == @callers[@callers.size - 1].returns
+  claim fails == (old @callers).is_empty()
   claim if fails { self == old self }
+
+  // It lands where the latest gate call said that it would, on that caller's stack.
+  claim if (old @callers).last() is some(caller) {
+    old @callers == @callers + [caller]
+      and @segment == caller.segment
+      and @core.next == caller.next
+      and @core.pointers[stack_register] == caller.stack
+      and @core.returns == old @core.returns
+  }
 
   // A return never goes inward, and gives no address more trust.
   claim @ring() >= (old self).ring() and @core.memory == old @core.memory
