@@ -157,6 +157,7 @@ pub fn encode(opcode: Opcode, fields: Fields) -> List<u8> {
 // Bytes that mean nothing become `:invalid`, which is a fault only if it's reached.
 pub fn decode_all(code: [u8]) -> List<Instruction> {
   claim result.size == code.size / word_size
+  claim every i, instruction in result { instruction.names_the_same(code, i * word_size) }
 
   List.filled_by(code.size / word_size, index => {
     at = index * word_size
@@ -169,6 +170,18 @@ pub fn decode_all(code: [u8]) -> List<Instruction> {
 
     decode(code[at], fields) else :invalid
   })
+}
+
+// Whether it names the gate or the place that the eight bytes at `at` do, if either names one.
+pub spec fn Instruction.names_the_same(self, code: [u8], at: Int) -> Bool {
+  if at < 0 or at + word_size > code.size { return false }
+  (opcode, constant) = (code[at], code.load_le32(at + 4))
+  match self {
+    :enter(gate) => opcode == 0x52 and gate == constant
+    :make_address(_, Location { segment, offset }) =>
+      opcode == 0x3a and segment == code[at + 2] + 256 * code[at + 3] and offset == constant
+    else => opcode != 0x52
+  }
 }
 
 fn decode(first_byte: u8, fields: Fields) -> Instruction? {

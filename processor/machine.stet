@@ -42,6 +42,15 @@ pub type Machine {
     @descriptors == old @descriptors and @code == old @code and @gates == old @gates
   }
 
+  // Code and constants never change, so the decoded code never goes stale.
+  claim every method {
+    every entry in @descriptors {
+      entry.kind.is_writable or every at in entry.base..entry.base + entry.limit {
+        @core.memory.bytes[at] == (old @core.memory.bytes)[at]
+      }
+    }
+  }
+
   // No gate call has gone outward, so no return goes inward.
   claim every caller in @callers { caller.ring() >= @descriptors[@segment].ring }
   claim every j in 0..@callers.size {
@@ -97,6 +106,11 @@ pub fn Machine.new(program: Program) -> Machine fails BadProgram {
       and every i, gate in result.gates { gate.describes(program.gates[i]) }
   }
 
+  // Each word of a code segment is decoded, and nothing else can be run.
+  claim if succeeds {
+    every i, entry in result.descriptors { is_code_of(result.code[i], entry, result.core.memory) }
+  }
+
   program.validate()
   descriptors = segments.lay_out(program.segments)
   initial = Memory(descriptors, program.segments)
@@ -119,9 +133,16 @@ pub fn Machine.new(program: Program) -> Machine fails BadProgram {
 fn code_of(entry: Descriptor, memory: Memory) -> List<Instruction> {
   proved require entry.base + entry.limit <= memory.bytes.size
   claim never panics
-  claim result.size <= last_position
+  claim result.size <= last_position and is_code_of(result, entry, memory)
 
   if entry.kind is :code { instruction.decode_all(memory.bytes_of(entry)) } else { [] }
+}
+
+spec fn is_code_of(code: [Instruction], entry: Descriptor, memory: Memory) -> Bool {
+  code.size == (if entry.kind is :code { entry.limit / word_size } else { 0 })
+    and every i, decoded in code {
+      decoded.names_the_same(memory.bytes, entry.base + i * word_size)
+    }
 }
 
 // Runs at most `max_steps` instructions. After `:out_of_steps`, another run carries on from there.
