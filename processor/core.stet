@@ -1,5 +1,7 @@
 // Runs the instructions of one code segment. Nothing here can change the segment or the ring.
 
+part core_secrecy
+
 import ./fault { Access, Reason }
 import ./instruction {
   AddressSource, Instruction, Operands, Position, Source, Target, Transfer, last_position,
@@ -70,7 +72,21 @@ pub fn Core.run(edit self, code: [Instruction], context: Context, edit steps_lef
   claim context.outer_returns <= @returns.size
     and every i in 0..context.outer_returns { @returns[i] == (old @returns)[i] }
 
+  // It's `execute`, repeated. That lets a proof compare two runs.
+  spec whole = (old self).after_running(code, context, old steps_left)
+
+  claim whole is some(run) and run.core == self and run.steps_left == steps_left
+  claim if whole is some(run) {
+    match run.ending {
+      :goes_on => succeeds and result is none
+      :exited(exit) => succeeds and result == exit
+      :faulted(reason) => fails failure and failure == reason
+    }
+  }
+
   while steps_left > 0 {
+    invariant @after_running(code, context, steps_left) == whole
+
     instruction = code.get(@next) else fail :past_end_of_code
     if @execute(instruction, context) is some(exit) { return exit }
     steps_left -= 1
