@@ -1,6 +1,6 @@
 // The checks on a gate call. Nothing here can change the machine.
 
-import ./fault { Reason }
+import ./fault { Access, Reason }
 import ./memory { Memory }
 import ./program { Gate, Length, Location, Parameter, Ring, word_size }
 import ./segments { Address, Descriptor, Pointer, Stacks }
@@ -57,25 +57,32 @@ pub fn Arguments.check(self, parameters: [Parameter], descriptors: [Descriptor])
   proved require @stack.has_words(descriptors, parameters.size)
   proved require @end == @stack.address.offset + parameters.size * word_size
   proved require program.have_lengths(parameters)
-  claim succeeds == are_fair(@memory, @stack, parameters, descriptors)
+
+  spec words = words_on(@memory, @stack, parameters.size)
+
+  claim succeeds == are_fair(words, parameters, descriptors)
+  claim if fails reason { first_fault(words, parameters, descriptors) == reason }
 
   for index, parameter in parameters {
-    invariant every i in 0..index {
-      (argument(@memory, @stack, parameters.size, i) is none) == (parameters[i] is :number)
-    }
+    invariant every i in 0..index { words[i].is_of_kind(parameters[i]) }
 
     is_address = @address(index) is not none
+    prove is_address == (words[index].address is not none)
+    prove words[index].is_of_kind(parameter) or first_of_wrong_kind(words, parameters) == index
     if is_address and parameter is :number { fail :expected_number(index) }
     if not is_address and parameter is :address(_, _) { fail :expected_address(index) }
   }
 
   for index, parameter in parameters {
-    invariant every i in 0..index { is_fair(@memory, @stack, parameters, descriptors, i) }
+    invariant every i in 0..index { is_fair(words, i, parameters[i], descriptors) }
 
     if parameter is :address(mode, length) and @address(index) is some(address) {
       pointer = Pointer(descriptors, address)
       size = @size_of(length)
       if pointer.locate(mode, address.offset, size) is none {
+        prove access_for(words, index, parameter) == pointer.access(mode, address.offset, size)
+        prove first_of_wrong_kind(words, parameters) is none
+        prove first_unfair(words, parameters, descriptors) == index
         fail :argument_refused(
           index,
           pointer.refusal(mode),
@@ -101,41 +108,83 @@ fn Arguments.offset(self, index: Size) -> Int { Int(@end) - (index + 1) * word_s
 
 // The rest of this file says what the check is for, in terms of the segment table.
 
-// Whether the words on top of a stack are what a gate's parameters ask for.
-pub spec fn are_fair(
-  memory: Memory,
-  stack: Pointer,
-  parameters: [Parameter],
-  descriptors: [Descriptor],
-) -> Bool {
-  every index in 0..parameters.size { is_fair(memory, stack, parameters, descriptors, index) }
+// An argument, read as a number and as an address. That's none if it isn't one.
+pub data Word { number: Int, address: Address? }
+
+// The words on top of a stack, in the order that they were pushed. The ring that owns the stack
+// counts as having held each address.
+pub spec fn words_on(memory: Memory, stack: Pointer, count: Int) -> [Word] {
+  range_list(0, count).map(index => word_on(memory, stack, stack.word() + count - 1 - index))
+}
+
+spec fn word_on(memory: Memory, stack: Pointer, word: Int) -> Word {
+  Word {
+    number: Int.wrap(u64(memory.number_in(word))),
+    address: memory.address_in(word).map(stored => stored.held_by(stack.address.trust)),
+  }
+}
+
+// Whether the words are what a gate's parameters ask for.
+pub spec fn are_fair(words: [Word], parameters: [Parameter], descriptors: [Descriptor]) -> Bool {
+  every index, parameter in parameters { is_fair(words, index, parameter, descriptors) }
 }
 
 // An address has to be good for its whole length, by the rights of the least trusted ring that has
-// held it. That counts the caller.
+// held it.
 spec fn is_fair(
-  memory: Memory,
-  stack: Pointer,
-  parameters: [Parameter],
-  descriptors: [Descriptor],
+  words: [Word],
   index: Int,
+  parameter: Parameter,
+  descriptors: [Descriptor],
 ) -> Bool {
-  given = argument(memory, stack, parameters.size, index)
-  :address(mode, length) = parameters[index] else return given is none
-  address = given else return false
-  entry = descriptors.get(address.segment) else return false
-
-  // A length is read as unsigned, so one that's negative is past any limit.
-  size = match length {
-    :fixed(fixed) => Int(fixed)
-    :argument(other) => memory.number_in(stack.word() + parameters.size - 1 - other)
+  words.get(index) is some(word) and word.is_of_kind(parameter) and match parameter {
+    :number => true
+    :address(_, _) =>
+      access_for(words, index, parameter) is some(access) and segments.permits(descriptors, access)
   }
-
-  entry.allows(mode, address.trust) and address.offset + size <= entry.limit
 }
 
-// The address that an argument is, or none for a number. The last of the `count` is at sp.
-spec fn argument(memory: Memory, stack: Pointer, count: Int, index: Int) -> Address? {
-  stored = try memory.address_in(stack.word() + count - 1 - index)
-  stored.held_by(stack.address.trust)
+spec fn Word.is_of_kind(self, parameter: Parameter) -> Bool {
+  (@address is none) == (parameter is :number)
+}
+
+// What a parameter asks of the address that's passed for it.
+spec fn access_for(words: [Word], index: Int, parameter: Parameter) -> Access? {
+  :address(mode, length) = parameter else return none
+  Address { segment, offset, trust } = try (try words.get(index)).address
+  size = match length {
+    :fixed(fixed) => Int(fixed)
+    :argument(other) => (try words.get(other)).number
+  }
+
+  Access { mode, segment, offset, size, trust }
+}
+
+// The first argument of the wrong kind is reported, or else the first that's refused.
+pub spec fn first_fault(
+  words: [Word],
+  parameters: [Parameter],
+  descriptors: [Descriptor],
+) -> Reason? {
+  if first_of_wrong_kind(words, parameters) is some(index) {
+    return if parameters.get(index) is some(:number) {
+      :expected_number(index)
+    } else {
+      :expected_address(index)
+    }
+  }
+
+  index = try first_unfair(words, parameters, descriptors)
+  access = try access_for(words, index, try parameters.get(index))
+  :argument_refused(index, (try descriptors.get(access.segment)).refusal(access), access)
+}
+
+spec fn first_of_wrong_kind(words: [Word], parameters: [Parameter]) -> Size? {
+  positions = range_list(0, min(words.size, parameters.size))
+  Size.of(try positions.find_where(i => not words[i].is_of_kind(parameters[i])))
+}
+
+spec fn first_unfair(words: [Word], parameters: [Parameter], descriptors: [Descriptor]) -> Size? {
+  positions = range_list(0, parameters.size)
+  Size.of(try positions.find_where(i => not is_fair(words, i, parameters[i], descriptors)))
 }

@@ -238,6 +238,7 @@ fn Machine.enter(edit self, number: u32) fails Reason {
 
   // A gate call goes through if it passes every check, and only then.
   claim succeeds == (old self).may_enter(number)
+  claim if fails reason { (old self).gate_fault(number) == reason }
 
   // A gate call that fails any check leaves both stacks, the ring and all else unchanged.
   claim if fails { self == old self }
@@ -339,10 +340,23 @@ spec fn Machine.may_enter(self, number: u32) -> Bool {
   inner.ring <= @ring() <= gate.callers
     and @callers.size + @core.returns.size < @max_call_depth
     and stack.has_words(@descriptors, count)
-    and gates.are_fair(@core.memory, stack, gate.parameters, @descriptors)
+    and gates.are_fair(gates.words_on(@core.memory, stack, count), gate.parameters, @descriptors)
     and (inner.ring == @ring() or every entry in @descriptors {
       if entry.kind is :stack and entry.ring == inner.ring { count * word_size <= entry.limit }
     })
+}
+
+// Which check is reported, for a call that fails at least one.
+spec fn Machine.gate_fault(self, number: u32) -> Reason? {
+  gate = @gates.get(number) else return :no_such_gate(number)
+  (stack, count) = (@core.pointers[stack_register], gate.parameters.size)
+  if @ring() > gate.callers { return :gate_forbidden(number) }
+  if @ring() < gate.ring { return :outward_call(number) }
+  if @callers.size + @core.returns.size >= @max_call_depth { return :calls_too_deep }
+  if not stack.has_words(@descriptors, count) { return :missing_arguments }
+  words = gates.words_on(@core.memory, stack, count)
+  if gates.are_fair(words, gate.parameters, @descriptors) { return :stack_overflow(gate.ring) }
+  gates.first_fault(words, gate.parameters, @descriptors)
 }
 
 fn Machine.leave(edit self) fails Reason {

@@ -30,6 +30,12 @@ pub spec fn permits(descriptors: [Descriptor], access: Access) -> Bool {
   is_inside and entry.allows(access.mode, access.trust)
 }
 
+// Why it doesn't permit an access.
+pub spec fn Descriptor.refusal(self, access: Access) -> Refusal {
+  if access.mode is :write and @kind is :code | :constants { return :read_only }
+  if @allows(access.mode, access.trust) { :past_limit } else { :too_little_trust }
+}
+
 // No two segments share a byte, or a word's tag.
 pub spec fn are_apart(descriptors: [Descriptor]) -> Bool {
   (every entry in descriptors { entry.base % word_size == 0 }) and every j in 0..descriptors.size {
