@@ -124,6 +124,27 @@ spec fn word_on(memory: Memory, stack: Pointer, word: Int) -> Word {
   }
 }
 
+// They don't depend on any segment that the stack's ring may not read.
+pub proof fn words_look_alike(
+  a: Memory,
+  b: Memory,
+  stack: Pointer,
+  count: Size,
+  descriptors: [Descriptor],
+  ring: Ring,
+) {
+  require a.matches(descriptors)
+    and segments.are_apart(descriptors)
+    and a.looks_like(b, descriptors, ring)
+  require stack.is_stack_of(descriptors, stack.address.trust) and ring <= stack.address.trust
+  require stack.has_words(descriptors, count)
+  claim words_on(a, stack, count) == words_on(b, stack, count)
+
+  prove every word in stack.word()..stack.word() + count {
+    word_on(a, stack, word) == word_on(b, stack, word)
+  }
+}
+
 // Whether the words are what a gate's parameters ask for.
 pub spec fn are_fair(words: [Word], parameters: [Parameter], descriptors: [Descriptor]) -> Bool {
   every index, parameter in parameters { is_fair(words, index, parameter, descriptors) }

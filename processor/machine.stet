@@ -1,6 +1,8 @@
 // The whole processor, as the package's users see it.
 
-import ./core { Context, Core }
+part machine_secrecy
+
+import ./core { Context, Core, Exit }
 import ./fault { Fault, Reason }
 import ./gates { Arguments, ReadyGate }
 import ./instruction { AddressSource, Instruction, Position, Source, last_position, stack_register }
@@ -164,9 +166,15 @@ pub fn Machine.run(edit self, max_steps: Size) -> Outcome {
     (old self).next_instruction() is some(:enter(_))
   }
 
+  // It's `run_segment`, repeated. That lets a proof compare two runs.
+  spec whole = (old self).after_running(max_steps)
+
+  claim whole is some(finish) and finish.machine == self and finish.outcome == result
+
   var steps_left = max_steps
   loop {
     decreases steps_left
+    invariant @after_running(steps_left) == whole
     invariant steps_left <= max_steps and (steps_left < max_steps or self == old self)
     invariant if max_steps == 1 and steps_left == 0 {
       if (old self).next_instruction() is some(:enter(number)) {
@@ -212,14 +220,7 @@ fn Machine.run_segment(edit self, edit steps_left: Size) -> Outcome? fails Reaso
     (old self).next_instruction() is some(:enter(_))
   }
 
-  context = Context {
-    descriptors: @descriptors,
-    ring: @ring(),
-    outer_returns: @callers.last()?.returns else 0,
-    max_returns: @max_call_depth - @callers.size,
-  }
-
-  match @core.run(@code[@segment], context, edit steps_left) {
+  match @run_core(edit steps_left) {
     none => return :out_of_steps
     some(:halt(number)) => return :halted(number)
     some(:enter(gate)) => @enter(gate)
@@ -228,6 +229,17 @@ fn Machine.run_segment(edit self, edit steps_left: Size) -> Outcome? fails Reaso
 
   steps_left -= 1
   none
+}
+
+inline fn Machine.run_core(edit self, edit steps_left: Size) -> Exit? fails Reason {
+  context = Context {
+    descriptors: @descriptors,
+    ring: @ring(),
+    outer_returns: @callers.last()?.returns else 0,
+    max_returns: @max_call_depth - @callers.size,
+  }
+
+  @core.run(@code[@segment], context, edit steps_left)
 }
 
 spec fn Machine.next_instruction(self) -> Instruction? { @code[@segment].get(@core.next) }
@@ -289,6 +301,17 @@ fn Machine.enter(edit self, number: u32) fails Reason {
       @core.pointers[stack_register],
       @gates[number].parameters.size,
     )
+  }
+
+  claim @core.memory.bytes.size == old @core.memory.bytes.size
+  claim every at, byte in @core.memory.bytes {
+    from = (old @core.pointers)[stack_register].word() * word_size
+    to = @core.pointers[stack_register].word() * word_size
+    if @ring() != (old self).ring() and 0 <= at - to < @gates[number].parameters.size * word_size {
+      byte == (old @core.memory.bytes)[from + at - to]
+    } else {
+      byte == (old @core.memory.bytes)[at]
+    }
   }
 
   // It writes nothing but the stack that it switches to.
@@ -359,10 +382,14 @@ spec fn Machine.gate_fault(self, number: u32) -> Reason? {
   gates.first_fault(words, gate.parameters, @descriptors)
 }
 
+// Whether each plain call since the latest gate call has returned.
+spec fn Machine.is_back_at_gate(self) -> Bool {
+  if @callers.last() is some(caller) { @core.returns.size == caller.returns }
+}
+
 fn Machine.leave(edit self) fails Reason {
-  proved require @callers.last() is none
-    or @core.returns.size == @callers[@callers.size - 1].returns
-  claim fails == (old @callers).is_empty()
+  proved require @is_back_at_gate()
+  claim if (old @callers).is_empty() { fails :nothing_to_return_to } else { succeeds }
   claim if fails { self == old self }
 
   // It lands where the latest gate call said that it would, on that caller's stack.

@@ -227,6 +227,13 @@ pub fn Memory.copy_words(edit self, from: Pointer, to: Pointer, count: Size) fai
     byte == (old @bytes)[at] or to.word() * word_size <= at < (to.word() + count) * word_size
   }
 
+  claim @bytes.size == old @bytes.size and @tags.size == old @tags.size
+  claim if succeeds and (from.word() - to.word()).abs() >= count {
+    every k in 0..count * word_size {
+      @bytes[to.word() * word_size + k] == (old @bytes)[from.word() * word_size + k]
+    }
+  }
+
   claim every bound: Int {
     if (old self).names_segments_below(bound) { @names_segments_below(bound) }
   }
@@ -241,6 +248,11 @@ pub fn Memory.copy_words(edit self, from: Pointer, to: Pointer, count: Size) fai
     invariant every k in 0..@tags.size { target <= k < target + i or @tags[k] == (old @tags)[k] }
     invariant if (source - target).abs() >= count { @has_copies(old self, from, to, i) }
     invariant if (source - target).abs() >= count { @has_same_words(old self, from, to, i) }
+    invariant if (source - target).abs() >= count {
+      every k in 0..i * word_size {
+        @bytes[target * word_size + k] == (old @bytes)[source * word_size + k]
+      }
+    }
 
     @bytes.store_le64((target + i) * word_size, @bytes.load_le64((source + i) * word_size))
     @tags[target + i] = @tags[source + i].map(trust => max(trust, from.address.trust))

@@ -1,0 +1,213 @@
+// Proves that what a ring sees is independent of the segments that it may not read.
+
+part of machine
+
+// Whether the two differ only in segments that a ring may not read, which may be code.
+spec fn Machine.looks_like(self, other: Machine, ring: Ring) -> Bool {
+  @descriptors == other.descriptors
+    and @gates == other.gates
+    and @max_call_depth == other.max_call_depth
+    and @segment == other.segment
+    and @callers == other.callers
+    and @core.looks_like(other.core, @descriptors, ring)
+    and every i, entry in @descriptors {
+      if entry.allows(:read, ring) { @code[i] == other.code[i] }
+    }
+}
+
+// Whether a run carries out any instruction in a ring that's more trusted than `ring`.
+spec fn Machine.goes_inside(self, ring: Ring, steps: Size) -> Bool {
+  decreases steps
+
+  if steps == 0 { return false }
+  if @ring() < ring { return true }
+  @after_segment(steps) is some(stage)
+    and stage.outcome is none
+    and stage.steps_left < steps
+    and stage.machine.goes_inside(ring, stage.steps_left)
+}
+
+// Two machines that look alike to a ring give the same outcome, and still look alike afterward.
+// That lasts until a more trusted ring runs an instruction, since that may tell what it knows.
+pub proof fn keeps_secrets(a: Machine, b: Machine, ring: Ring, steps: Size) {
+  require a.looks_like(b, ring) and not a.goes_inside(ring, steps)
+  claim if a.after_run(steps) returns first and b.after_run(steps) returns second {
+    first.outcome == second.outcome and first.machine.looks_like(second.machine, ring)
+  }
+
+  running_keeps_secrets(a, b, ring, steps)
+}
+
+data Finish { machine: Machine, outcome: Outcome }
+
+// A proof can't call a function that edits its argument, so this and the other `after_` functions
+// call the real one on a copy.
+fn Machine.after_run(self, steps: Size) -> Finish {
+  var machine = copy self
+  outcome = machine.run(steps)
+  Finish { machine, outcome }
+}
+
+// The rest of this file is the proof, from a whole run down to one gate call or return. To a proof,
+// an optional result is none if the host runs out of memory.
+
+// A machine partway through a run. It has an outcome if the run is over.
+data Stage { machine: Machine, steps_left: Size, outcome: Outcome? }
+
+fn Machine.after_segment(self, steps: Size) -> Stage? {
+  var machine = copy self, steps_left = steps
+  outcome = machine.run_segment(edit steps_left) catch reason {
+    fault = Fault { reason, ring: machine.ring(), location: machine.location() }
+    return Stage { machine, steps_left, outcome: :faulted(fault) }
+  }
+
+  Stage { machine, steps_left, outcome }
+}
+
+spec fn Machine.after_running(self, steps: Size) -> Stage? {
+  decreases steps
+
+  stage = try @after_segment(steps)
+  if stage.outcome is none and stage.steps_left < steps {
+    stage.machine.after_running(stage.steps_left)
+  } else {
+    stage
+  }
+}
+
+spec fn end_alike(a: Stage?, b: Stage?, ring: Ring) -> Bool {
+  if a is some(first) and b is some(second) {
+    first.outcome == second.outcome
+      and first.steps_left == second.steps_left
+      and first.machine.looks_like(second.machine, ring)
+  }
+}
+
+proof fn running_keeps_secrets(a: Machine, b: Machine, ring: Ring, steps: Size) {
+  require a.looks_like(b, ring) and not a.goes_inside(ring, steps)
+  decreases steps
+  claim end_alike(a.after_running(steps), b.after_running(steps), ring)
+
+  segment_keeps_secrets(a, b, ring, steps)
+  if a.after_segment(steps) is some(first)
+      and b.after_segment(steps) is some(second)
+      and first.outcome is none
+      and first.steps_left < steps {
+    running_keeps_secrets(first.machine, second.machine, ring, first.steps_left)
+  }
+}
+
+// A machine whose core has stopped, and the instruction that it left to the machine, if any.
+data Stop { machine: Machine, steps_left: Size, exit: Exit? }
+
+// This is also none if the core faults.
+fn Machine.after_core(self, steps: Size) -> Stop? {
+  var machine = copy self, steps_left = steps
+  exit = machine.run_core(edit steps_left) catch _ { return none }
+  Stop { machine, steps_left, exit }
+}
+
+proof fn segment_keeps_secrets(a: Machine, b: Machine, ring: Ring, steps: Size) {
+  require a.looks_like(b, ring) and (steps == 0 or ring <= a.ring())
+  claim end_alike(a.after_segment(steps), b.after_segment(steps), ring)
+
+  if steps > 0 {
+    context = Context {
+      descriptors: a.descriptors,
+      ring: a.ring(),
+      outer_returns: a.callers.last()?.returns else 0,
+      max_returns: a.max_call_depth - a.callers.size,
+    }
+
+    prove a.code[a.segment] == b.code[b.segment]
+    core.running_keeps_secrets(a.core, b.core, a.code[a.segment], context, steps, ring)
+    if a.after_core(steps) is some(x) and b.after_core(steps) is some(y) {
+      prove x.machine.looks_like(y.machine, ring) and x.exit == y.exit
+      if x.exit is some(:enter(number))
+          and x.machine.after_entering(number) is some(first)
+          and y.machine.after_entering(number) is some(second) {
+        entering_keeps_secrets(x.machine, y.machine, number, ring, first, second)
+      }
+
+      if x.exit is some(:leave)
+          and x.machine.after_leaving() is some(first)
+          and y.machine.after_leaving() is some(second) {
+        leaving_keeps_secrets(x.machine, y.machine, ring, first, second)
+      }
+    }
+  }
+}
+
+// A machine after a gate call or a return, and why that was refused if it was.
+data Call { machine: Machine, reason: Reason? }
+
+fn Machine.after_entering(self, number: u32) -> Call? {
+  proved require @next_instruction() is some(:enter(named)) and named == number
+
+  var machine = copy self
+  machine.enter(number) catch reason { return Call { machine, reason } }
+  Call { machine, reason: none }
+}
+
+proof fn entering_keeps_secrets(
+  a: Machine,
+  b: Machine,
+  number: u32,
+  ring: Ring,
+  first: Call,
+  second: Call,
+) {
+  require ring <= a.ring() and a.looks_like(b, ring)
+  require a.next_instruction() is some(:enter(named)) and named == number
+  require a.after_entering(number) == first and b.after_entering(number) == second
+  claim first.reason == second.reason
+  claim first.machine.looks_like(second.machine, ring)
+
+  if a.gates.get(number) is some(gate) {
+    (stack, count) = (a.core.pointers[stack_register], gate.parameters.size)
+    if stack.has_words(a.descriptors, count) {
+      gates.words_look_alike(a.core.memory, b.core.memory, stack, count, a.descriptors, ring)
+    }
+  }
+
+  prove a.may_enter(number) == b.may_enter(number)
+  prove a.gate_fault(number) == b.gate_fault(number)
+  prove first.reason == second.reason
+  spec x = first.machine.core
+  spec y = second.machine.core
+  prove x.pointers == y.pointers
+  prove first.machine.callers == second.machine.callers
+  prove x.memory.bytes.size == a.core.memory.bytes.size
+    and y.memory.bytes.size == b.core.memory.bytes.size
+  prove every at, byte in a.core.memory.bytes {
+    if byte == b.core.memory.bytes[at] { x.memory.bytes[at] == y.memory.bytes[at] }
+  }
+
+  prove every word, tag in a.core.memory.tags {
+    if tag == b.core.memory.tags[word] { x.memory.tags[word] == y.memory.tags[word] }
+  }
+}
+
+fn Machine.after_leaving(self) -> Call? {
+  proved require @is_back_at_gate()
+
+  var machine = copy self
+  machine.leave() catch reason { return Call { machine, reason } }
+  Call { machine, reason: none }
+}
+
+proof fn leaving_keeps_secrets(a: Machine, b: Machine, ring: Ring, first: Call, second: Call) {
+  require a.looks_like(b, ring) and a.is_back_at_gate()
+  require a.after_leaving() == first and b.after_leaving() == second
+  claim first.reason == second.reason
+  claim first.machine.looks_like(second.machine, ring)
+
+  prove first.machine.callers == second.machine.callers
+  prove every register in 0..stack_register {
+    first.machine.address(u8(register)) == second.machine.address(u8(register))
+  }
+
+  prove every register, pointer in first.machine.core.pointers {
+    pointer == second.machine.core.pointers[register]
+  }
+}

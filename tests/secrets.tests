@@ -1,0 +1,61 @@
+// Runs each random program beside a twin that has other bytes in the segments that a ring may not
+// read. That ring mustn't be able to tell them apart.
+import random
+import rings { Machine, Program, Ring, Segment }
+import ./generator { max_steps, random_program }
+
+fn is_hidden(segment: Segment, ring: Ring) -> Bool {
+  ring > segment.ring and ring > segment.readers
+}
+
+fn with_other_secrets(program: Program, ring: Ring, seed: u64) -> Program {
+  var twin = copy program, rng = random.new(seed)
+  for edit segment in twin.segments {
+    if is_hidden(segment, ring) { segment.contents = rng.bytes(segment.limit) }
+  }
+
+  twin
+}
+
+fn look_alike(a: Machine, b: Machine, program: Program, ring: Ring) -> Bool {
+  a.location() == b.location()
+    and (every i in 0..17 { a.number(u8(i)) == b.number(u8(i)) })
+    and (every i in 0..9 { a.address(u8(i)) == b.address(u8(i)) })
+    and every i, segment in program.segments {
+      is_hidden(segment, ring) or a.bytes(i) == b.bytes(i)
+    }
+}
+
+// Steps both until a more trusted ring is reached. Returns whether they ended by trying to read a
+// segment that they have too little trust for.
+fn compare_twins(seed: u64, ring: Ring) -> Bool {
+  program = random_program(seed)
+  var machine = Machine(program), twin = Machine(with_other_secrets(program, ring, seed))
+  for _ in 0..max_steps {
+    if machine.ring() < ring { break }
+    outcome = machine.run(1)
+    expect twin.run(1) == outcome
+    expect look_alike(machine, twin, program, ring)
+    if outcome is :out_of_steps { continue }
+    return outcome is :faulted(fault)
+      and fault.reason is :refused(:too_little_trust, access)
+      and access.mode is :read
+  }
+
+  false
+}
+
+test "a ring can't tell what's in the segments that it may not read" (seed: u64, ring: Ring) {
+  _ = compare_twins(seed, ring)
+}
+
+test "that holds in programs that try to read them" {
+  set_time_limit(120s)
+  ring: Ring = each(1, 2, 3)
+  var attempts = 0
+  for seed in 0..1000 {
+    if compare_twins(u64(seed), ring) { attempts += 1 }
+  }
+
+  expect attempts >= 10
+}
