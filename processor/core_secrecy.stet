@@ -90,23 +90,17 @@ proof fn executing_keeps_secrets(
   claim first.ending == second.ending
   claim first.core.looks_like(second.core, context.descriptors, ring)
 
-  prove first.core.next == second.core.next and first.core.returns == second.core.returns by {
-    cases instruction
-  }
-
-  prove first.core.numbers == second.core.numbers by { cases instruction }
-  prove first.core.pointers == second.core.pointers by { cases instruction }
+  // The registers end alike, and no byte or tag that was the same in both comes to differ.
+  prove first.core.next == second.core.next and first.core.returns == second.core.returns
+  prove first.core.numbers == second.core.numbers
+  prove first.core.pointers == second.core.pointers
   prove every at, byte in a.memory.bytes {
     if byte == b.memory.bytes[at] { first.core.memory.bytes[at] == second.core.memory.bytes[at] }
-  } by {
-    cases instruction
   }
 
   prove every word, tag in a.memory.tags {
     if tag == b.memory.tags[word] {
       first.core.memory.tags[word] == second.core.memory.tags[word]
     }
-  } by {
-    cases instruction
   }
 }

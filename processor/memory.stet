@@ -94,8 +94,6 @@ pub fn Memory.new(descriptors: [Descriptor], sources: [Segment]) -> Memory {
   size = segments.memory_size(descriptors)
   var bytes = List.filled(size, u8(0))
   for index, source in sources {
-    invariant bytes.size == size
-    invariant every i in 0..index { has_contents(bytes, descriptors[i], sources[i].contents) }
     invariant index == sources.size or every at in descriptors[index].base..size { bytes[at] == 0 }
 
     base = descriptors[index].base

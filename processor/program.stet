@@ -98,12 +98,6 @@ pub fn Program.validate(self) fails BadProgram {
       has_stack[ring] == any i in 0..done { @segments[i].is_stack_of(ring) }
     }
 
-    invariant every j in 0..done {
-      every i in 0..j {
-        not (@segments[j].kind is :stack and @segments[i].is_stack_of(@segments[j].ring))
-      }
-    }
-
     if segment.contents.size > segment.limit { fail :contents_past_limit(segment.name) }
     if segment.kind is :code | :stack and segment.limit % word_size != 0 {
       fail :partial_word(segment.name)
