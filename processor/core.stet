@@ -111,6 +111,16 @@ inline fn Core.execute(edit self, instruction: Instruction, context: Context) ->
     segments.permits(context.descriptors, access) and access.trust >= context.ring
   }
 
+  // Each such access that's aligned is made, unless it would load a number as an address.
+  claim if needed is some(access) {
+    at = context.descriptors[access.segment].base + access.offset
+    succeeds
+      == (segments.permits(context.descriptors, access)
+        and at % access.size == 0
+        and (instruction is not :load_address(_) | :pop_address(_)
+          or (old @memory).address_in(at / word_size) is not none))
+  }
+
   claim every at, byte in @memory.bytes {
     if byte != (old @memory.bytes)[at] {
       needed is some(access)

@@ -90,17 +90,34 @@ proof fn executing_keeps_secrets(
   claim first.ending == second.ending
   claim first.core.looks_like(second.core, context.descriptors, ring)
 
-  // The registers end alike, and no byte or tag that was the same in both comes to differ.
-  prove first.core.next == second.core.next and first.core.returns == second.core.returns
-  prove first.core.numbers == second.core.numbers
-  prove first.core.pointers == second.core.pointers
-  prove every at, byte in a.memory.bytes {
-    if byte == b.memory.bytes[at] { first.core.memory.bytes[at] == second.core.memory.bytes[at] }
+  // Each step takes the instructions one at a time, which keeps the search short as `execute` gains
+  // claims. First, the two end in the same way.
+  prove first.ending == second.ending by { cases instruction }
+
+  // Calls and jumps go the same way.
+  prove first.core.next == second.core.next and first.core.returns == second.core.returns by {
+    cases instruction
   }
 
+  // A number is loaded only from a segment that's the same in both.
+  prove first.core.numbers == second.core.numbers by { cases instruction }
+
+  // So is an address.
+  prove first.core.pointers == second.core.pointers by { cases instruction }
+
+  // What's stored comes from a register, so no byte that was the same in both comes to differ.
+  prove every at, byte in a.memory.bytes {
+    if byte == b.memory.bytes[at] { first.core.memory.bytes[at] == second.core.memory.bytes[at] }
+  } by {
+    cases instruction
+  }
+
+  // Nor does a tag.
   prove every word, tag in a.memory.tags {
     if tag == b.memory.tags[word] {
       first.core.memory.tags[word] == second.core.memory.tags[word]
     }
+  } by {
+    cases instruction
   }
 }

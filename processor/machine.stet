@@ -166,6 +166,10 @@ pub fn Machine.run(edit self, max_steps: Size) -> Outcome {
     (old self).next_instruction() is some(:enter(_))
   }
 
+  claim if max_steps == 1 and (old self).returning_to() is some(caller) {
+    result is :out_of_steps and @has_resumed(caller)
+  }
+
   // It's `run_segment`, repeated. That lets a proof compare two runs.
   spec whole = (old self).after_running(max_steps)
 
@@ -182,6 +186,10 @@ pub fn Machine.run(edit self, max_steps: Size) -> Outcome {
       } else {
         @ring() >= (old self).ring()
       }
+    }
+
+    invariant if max_steps == 1 and steps_left == 0 and (old self).returning_to() is some(caller) {
+      @has_resumed(caller)
     }
 
     ending = @run_segment(edit steps_left) catch reason {
@@ -213,6 +221,11 @@ fn Machine.run_segment(edit self, edit steps_left: Size) -> Outcome? fails Reaso
     } else {
       fails and self == old self
     }
+  }
+
+  // A gate call's `ret` always goes back to its caller.
+  claim if old steps_left > 0 and (old self).returning_to() is some(caller) {
+    succeeds and result is none and @has_resumed(caller)
   }
 
   claim if old steps_left == 0 { succeeds and result == :out_of_steps and self == old self }
@@ -387,6 +400,17 @@ spec fn Machine.is_back_at_gate(self) -> Bool {
   if @callers.last() is some(caller) { @core.returns.size == caller.returns }
 }
 
+// The caller of the gate call that the next instruction returns from, if it does.
+spec fn Machine.returning_to(self) -> Caller? {
+  if @next_instruction() is some(:leave) and @is_back_at_gate() { @callers.last() } else { none }
+}
+
+spec fn Machine.has_resumed(self, caller: Caller) -> Bool {
+  @segment == caller.segment
+    and @core.next == caller.next
+    and @core.pointers[stack_register] == caller.stack
+}
+
 fn Machine.leave(edit self) fails Reason {
   proved require @is_back_at_gate()
   claim if (old @callers).is_empty() { fails :nothing_to_return_to } else { succeeds }
@@ -395,9 +419,7 @@ fn Machine.leave(edit self) fails Reason {
   // It lands where the latest gate call said that it would, on that caller's stack.
   claim if (old @callers).last() is some(caller) {
     old @callers == @callers + [caller]
-      and @segment == caller.segment
-      and @core.next == caller.next
-      and @core.pointers[stack_register] == caller.stack
+      and @has_resumed(caller)
       and @core.returns == old @core.returns
   }
 
