@@ -85,6 +85,9 @@ test problem_in {
   "enter away"                         => "there's no gate named away"
   "gate g(a: read n) at app callers 3" => "there's no parameter named n"
   "gate g(a, a) at app callers 3"      => "there's already a parameter named a"
+  "gate g(a: run 1) at app callers 3"  => "expected `read` or `write`, but found `run 1) at app callers 3`"
+  "gate g() at app callers 3\ngate g"  => "line 4: there's already a gate named g"
+  "pusha r0"                           => "expected a0 to a7 or sp, but found `r0`"
   "jump away"                          => "the segment has no label named away"
   "twice: twice:"                      => "this segment already has a label named twice"
   "code app ring 0"                    => "there's already a segment named app"
@@ -95,4 +98,25 @@ test problem_in {
 test "a segment can't outgrow 32 bits" {
   expect error_in("variables big ring 0\nzeros 0xffffffff\nbytes 1")
     == "line 3: the segment's limit doesn't fit in 32 bits"
+}
+
+// The segments are s0 and up, and the gates g0 and up. The last segment is code.
+fn with_many(count: Int, code: Str) -> Text {
+  last = "s{count - 1}"
+  segments = List.filled_by(count - 1, i => "stack s{i} ring 1 readers 2 limit 0\n").join("")
+  gates = List.filled_by(count, i => "gate g{i}() at {last} callers 3\n").join("")
+  "{segments}{gates}start {last}\ncode {last} ring 3\n{code}"
+}
+
+test "a segment's or a gate's number keeps its high byte" {
+  program = rings.assemble(with_many(0x204, "addr a7, s258\nenter g513"))
+  expect program.segments[0x203].contents == [0x3a, 7, 2, 1, 0, 0, 0, 0, 0x52, 0, 0, 0, 1, 2, 0, 0]
+  expect program.start.segment == 0x203 and program.gates[513].entry.segment == 0x203
+  expect program.segments[258]
+    == Segment { name: "s258", kind: :stack, ring: 1, readers: 2, limit: 0 }
+}
+
+test "a segment's number can't wrap around" {
+  source = List.filled_by(65_537, i => "constants s{i} ring 0").join("\n")
+  expect error_in(source) == "line 65537: there are too many segments"
 }
