@@ -13,6 +13,9 @@ SPEC.md leaves these open. Each has the answer that the package gives today.
 4. No code reads or writes past a segment's limit, or in a segment that its ring has no right to.
 5. The segment details that are kept ready never give a different answer from the segment table.
 6. No program's bytes can crash or hang the host. A run ends with a result, an exact fault, or its steps used up.
+7. A gate call that passes every check is made, and returns to the instruction after it.
+8. An address keeps its segment and offset wherever it's copied, and a number never becomes one.
+9. What a ring sees doesn't depend on the segments that it may not read, unless a more trusted ring tells it.
 
 ## Other rules
 PROCESSOR.md defines the instructions, the checks and the assembly language. Beyond that:

@@ -58,19 +58,35 @@ Move `secret` to ring 3, and it prints `result: 42`.
 Code is decoded once, and each address register keeps its segment's base and limits with the rights folded in, so an ordinary access never looks at the segment table. On one x86-64 core, [bench/](bench/main.stet) takes about 2 ns an instruction, with or without memory accesses, and about 50 ns for a trip to ring 0 and back with a checked buffer.
 
 ## What's proved
-For any program and any bytes:
-- The ring becomes more trusted only by arriving at the entry of a gate that's open to the caller. No return goes inward.
-- An address gains no trust when it's passed through a gate, moved, stored or loaded, and no address register is ever trusted more than the running ring.
-- A load, store, push or pop succeeds only inside its segment's limit, and only if the segment allows it to the address's trust. It changes no other bytes.
-- The only memory that a gate call writes is the stack that it switches to.
-- A gate call that fails any check leaves the whole machine unchanged, and so does any other instruction that faults.
-- The details that an address register keeps ready give the same answer as the segment table.
-- `run` always ends, and never panics, short of running out of memory.
+These hold for any program and any bytes.
+
+**Gates**
+- The ring becomes more trusted only by an `enter`, which arrives at the entry of the gate that its bytes name.
+- A gate call goes through if it passes every check that PROCESSOR.md lists, and only then. That includes each argument's kind, and each address's rights and length, by the least trusted ring that has held it.
+- A call that's refused reports the first check that failed, and leaves the whole machine unchanged. Any other instruction that faults changes nothing either.
+- An inward call starts the inner stack with just the arguments, as they were pushed, and writes no other memory.
+- A `ret` lands just after the latest `call` or `enter` that hasn't returned, and never goes inward. After a gate call, the caller has its own stack back, without the arguments.
+
+**Addresses and memory**
+- An address keeps its segment and offset, and gains no trust, when it's stored, loaded or passed through a gate in either direction. `lea` changes only its offset. No address register is ever trusted more than the running ring.
+- A word holds an address only if one was stored or copied there, and nothing has been stored over any part of it since.
+- A load, store, push or pop succeeds exactly when it's aligned, inside its segment's limit and allowed to the address's trust, unless it would load a number as an address. A load gives the number in those bytes, and a store puts its number there and changes no others.
+- The details that an address register keeps ready give the same answer as the segment table. Code and constants never change, so decoded code never goes stale.
+
+**Secrets**
+- If two machines differ only in what's in segments that a ring may not read, a run gives both the same outcome, registers and readable memory, as long as no more trusted ring runs an instruction. What such a ring gives away is up to its code. The tables of segments and gates aren't secret, and the proof says nothing of how long the host takes.
+
+**Starting and ending**
+- `Machine.new` accepts exactly the programs that `Program.is_valid` describes. The machine begins at the program's start, with its declared bytes, an empty stack and no address in memory.
+- `run` always ends. Neither it nor `Machine.new` panics, short of running out of memory.
+
+The proofs start from a `Program`, and speak of instructions once they're decoded. Of the decoding, they cover just the gate that an `enter` names, and the place that an `addr` does. `stet prove --list-claims` lists the claims.
 
 ## What's only tested
-- What instructions compute, where jumps and returns land, that fair programs aren't refused, and which fault is reported.
-- The gate's early check of its arguments. Each later access through one is covered by the proofs above.
-- That an address keeps its segment and offset as it's copied, and that no number can be loaded as an address.
-- The assembler, and which programs `Machine.new` accepts.
+- The rest of the decoding, and what's shown by the methods that a host reads a machine with.
+- What arithmetic and `trust` compute, where jumps land, how far `sp` moves within a ring, and that an instruction leaves the other number registers alone.
+- When an instruction faults, unless it's an access, a gate call or a gate call's return, and which fault it reports, unless it's a gate call.
+- That a run counts its steps exactly, and gives the same result however it's split up.
+- The assembler, and the wording of faults and errors. The assembler and `describe` keep some run-time guards, which no proof covers.
 
-The first three are compared, step by step, with a plain model on thousands of random programs that reach every kind of fault. tests/attacks.tests has handwritten attacks.
+The first four are compared, step by step, with a plain model on 5,000 random programs, which reach every kind of fault. Those vary the order, number and `readers` of their segments, and have gates of up to seven parameters. tests/secrets.tests runs such programs beside twins with other secrets, and tests/attacks.tests has handwritten attacks.
