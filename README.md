@@ -77,7 +77,7 @@ These hold for any program and any bytes.
 - If two machines differ only in what's in segments that a ring may not read, a run gives both the same outcome, registers and readable memory, as long as no more trusted ring runs an instruction. What such a ring gives away is up to its code. The tables of segments and gates aren't secret, and the proof says nothing of how long the host takes.
 
 **Starting and ending**
-- `Machine.new` accepts exactly the programs that `Program.is_valid` describes. The machine begins at the program's start, with its declared bytes, an empty stack and no address in memory.
+- `Machine.new` accepts exactly the programs that `is_valid` describes, in [processor/program.stet](processor/program.stet). The machine begins at the program's start, with its declared bytes, an empty stack and no address in memory.
 - `run` always ends. Neither it nor `Machine.new` panics, short of running out of memory.
 
 The proofs start from a `Program`, and speak of instructions once they're decoded. Of the decoding, they cover just the gate that an `enter` names, and the place that an `addr` does. `stet prove --list-claims` lists the claims.

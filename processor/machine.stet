@@ -41,7 +41,10 @@ pub type Machine {
   claim every caller in @callers { caller.matches(@descriptors) }
 
   claim every method {
-    @descriptors == old @descriptors and @code == old @code and @gates == old @gates
+    @descriptors == old @descriptors
+      and @code == old @code
+      and @gates == old @gates
+      and @max_call_depth == old @max_call_depth
   }
 
   // Code and constants never change, so the decoded code never goes stale.
@@ -104,7 +107,8 @@ pub fn Machine.new(program: Program) -> Machine fails BadProgram {
   }
 
   claim if succeeds {
-    result.gates.size == program.gates.size
+    result.max_call_depth == program.max_call_depth
+      and result.gates.size == program.gates.size
       and every i, gate in result.gates { gate.describes(program.gates[i]) }
   }
 
