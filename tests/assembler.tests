@@ -95,6 +95,12 @@ test problem_in {
   "→"                                  => "expected a name, but found `→`"
 }
 
+test "a stack that's declared among other lines doesn't swallow them" {
+  stray = each("halt r0", "words 2", "bytes 1", "zeros 8")
+  expect error_in("start app\ncode app ring 3\nmov r0, 1\nstack main ring 3 limit 8\n{stray}")
+    == "line 5: this would go in the stack main, which can't hold code or data"
+}
+
 test "a segment can't outgrow 32 bits" {
   expect error_in("variables big ring 0\nzeros 0xffffffff\nbytes 1")
     == "line 3: the segment's limit doesn't fit in 32 bits"
