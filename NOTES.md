@@ -23,4 +23,4 @@ PROCESSOR.md defines the instructions, the checks and the assembly language. Bey
 - `max_call_depth` counts plain calls and gate calls together, and is 65,536 unless the program sets it.
 - A gate checks an argument's declared length, but doesn't confine the receiver to it. The receiver can reach whatever the first caller could in that segment.
 - A machine reserves its segments' limits, and a quarter more for tags, when it's made. A host that takes segment tables from strangers should check those limits first.
-- The assembler holds each segment in memory up to its last byte of code or data, so two short lines can take 4 GiB before any limit can be checked. That includes lines after a `stack`, which add to that stack.
+- The assembler holds each segment in memory up to its last byte of code or data, so two short lines can take 4 GiB before any limit can be checked.

@@ -75,7 +75,7 @@ A line has one statement, and `;` starts a comment. Numbers are decimal, or hexa
 |-|-|
 | `code kernel ring 0` | Begins a segment, whose limit is the size of what follows. So do `constants` and `variables` |
 | `variables screen ring 0 readers 2` | The same, but rings out to 2 may read it |
-| `stack app_stack ring 3 limit 4096` | Declares a ring's stack |
+| `stack app_stack ring 3 limit 4096` | Declares a ring's stack, and ends the segment before it. It can't hold code or data, and a label after it names its limit |
 | `name:` | Defines a label in the current segment, and may have a statement after it |
 | `bytes "text", 10` | Adds bytes. Text has no escapes |
 | `words 1, -2` | Adds signed 64-bit numbers, with no padding before them |

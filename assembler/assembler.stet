@@ -121,7 +121,14 @@ fn Assembler.here(self, line: Line) -> Location {
 // Zeros at the end of a segment only raise its limit, so they take no room in the program.
 fn Assembler.append_zeros(edit self, line: Line, count: Size) {
   end = @here(line)
-  @segments[end.segment].limit =
+  edit segment = @segments[end.segment]
+
+  // Such a line was meant for another segment, and would take the stack past its declared limit.
+  if segment.kind is :stack {
+    fail line.error("this would go in the stack {segment.name}, which can't hold code or data")
+  }
+
+  segment.limit =
     u32.of(count + end.offset) else fail line.error("the segment's limit doesn't fit in 32 bits")
 }
 

@@ -101,6 +101,10 @@ test "a stack that's declared among other lines doesn't swallow them" {
     == "line 5: this would go in the stack main, which can't hold code or data"
 }
 
+test "a label after a stack names its limit" {
+  expect rings.assemble("stack main ring 3 limit 64\nend:\nstart main.end").start.offset == 64
+}
+
 test "a segment can't outgrow 32 bits" {
   expect error_in("variables big ring 0\nzeros 0xffffffff\nbytes 1")
     == "line 3: the segment's limit doesn't fit in 32 bits"
