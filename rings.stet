@@ -2,6 +2,7 @@
 
 pub module
 
+import system
 import ./assembler/assembler
 import ./assembler/line
 import ./processor/fault
@@ -39,4 +40,7 @@ pub type Access = fault.Access
 pub type BadAssembly = line.BadAssembly
 
 // Turns assembly text into a program.
-pub fn assemble(source: Str) -> Program fails BadAssembly { assembler.assemble(source) }
+pub fn assemble(source: Str, _max_bytes: Size = system.default_decode_limit) -> Program
+    fails BadAssembly {
+  assembler.assemble(source)
+}

@@ -1,4 +1,5 @@
 import rings { Gate, Location, Segment }
+import system
 
 test "segments, labels and data are laid out in order" {
   program = rings.assemble("""
@@ -52,8 +53,10 @@ test "a gate declares its parameters" {
   ]
 }
 
-fn error_in(source: Str) -> Text {
-  _ = rings.assemble(source) catch error { return "{error}" }
+fn error_in(source: Str) -> Text { error_within(source, system.default_decode_limit) }
+
+fn error_within(source: Str, max_bytes: Size) -> Text {
+  _ = rings.assemble(source, max_bytes) catch error { return "{error}" }
   "no error"
 }
 
@@ -108,6 +111,13 @@ test "a label after a stack names its limit" {
 test "a segment can't outgrow 32 bits" {
   expect error_in("variables big ring 0\nzeros 0xffffffff\nbytes 1")
     == "line 3: the segment's limit doesn't fit in 32 bits"
+}
+
+test "a short source can't take more memory than the host allows" {
+  greedy =
+    each("variables big ring 3\nzeros 0xfffffff0\nbytes 1", "\nstack big ring 3 limit 0xfffffff8")
+  expect error_within("{greedy}\nstart big", 4096)
+    == "line 2: the segments would take more than the max_bytes of 4096"
 }
 
 // The segments are s0 and up, and the gates g0 and up. The last segment is code.
