@@ -1,5 +1,6 @@
 // Assembles random lists of statements, and compares the segments with what the statements ask for.
 import rings { Kind }
+import system
 
 type Statement = segment(Kind, u8) | zeros(u8) | byte(u8) | instruction | label
 
@@ -23,37 +24,58 @@ fn source_of(statements: [Statement]) -> Text {
 // Each segment's kind and all of its bytes, or else the line that's refused.
 type Layout = segments(List<(Kind, List<u8>)>) | refused(Int)
 
-fn assembled(statements: [Statement]) -> Layout {
-  program = rings.assemble(source_of(statements)) catch error { return :refused(error.line) }
+fn assembled(statements: [Statement], max_bytes: Size) -> Layout {
+  program = rings.assemble(source_of(statements), max_bytes) catch error {
+    return :refused(error.line)
+  }
+
   :segments(program.segments.map(segment => {
     (segment.kind, List.filled_by(segment.limit, i => segment.contents.get(i) else 0))
   }))
 }
 
-fn asked_for(statements: [Statement]) -> Layout {
+fn asked_for(statements: [Statement], max_bytes: Size) -> Layout {
   var segments: List<(Kind, List<u8>)> = [(:code, [])]
   for i, statement in statements {
-    added: List<u8> = match statement {
-      :segment(kind, limit) => {
-        segments.push((kind, List.filled(if kind is :stack { limit } else { 0 }, u8(0))))
-        continue
-      }
-      :label => continue
-      :zeros(count) => List.filled(count, u8(0))
-      :byte(byte) => [byte]
-      :instruction => [0x51, 0, 0, 0, 0, 0, 0, 0]
+    line = i + 2
+    if statement is :segment(kind, _) {
+      segments.push((kind, []))
+    } else if statement is not :label and segments.last() is some((:stack, _)) {
+      return :refused(line)
     }
 
-    edit current = segments[segments.size - 1]
-    if current.0 is :stack { return :refused(i + 2) }
-    current.1.append(added)
+    segments[segments.size - 1].1.append(bytes_of(statement))
+    if segments.sum(segment => segment.1.size) > max_bytes { return :refused(line) }
   }
 
   :segments(segments)
 }
 
+fn bytes_of(statement: Statement) -> List<u8> {
+  match statement {
+    :segment(:stack, count) | :zeros(count) => List.filled(count, u8(0))
+    :segment(_, _) | :label => []
+    :byte(byte) => [byte]
+    :instruction => [0x51, 0, 0, 0, 0, 0, 0, 0]
+  }
+}
+
 test "a stack has its declared limit, and any other segment has just the lines that follow it" (
   statements: List<Statement>,
 ) {
-  expect assembled(statements) == asked_for(statements)
+  no_limit = system.default_decode_limit
+  expect assembled(statements, no_limit) == asked_for(statements, no_limit)
+}
+
+test "a source is refused at the first line that takes its segments past max_bytes" (
+  statements: List<Statement>,
+) {
+  // Each limit is tried at, and just under, the total up to some line.
+  var total = 0
+  for statement in statements {
+    total += bytes_of(statement).size
+    for max_bytes in max(total - 1, 0)..=total {
+      expect assembled(statements, max_bytes) == asked_for(statements, max_bytes)
+    }
+  }
 }
