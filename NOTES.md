@@ -5,6 +5,7 @@ SPEC.md leaves these open. Each has the answer that the package gives today.
 - **May an inner ring call outward?** No, that's a fault. The return from such a call would enter the inner ring somewhere other than a gate's entry.
 - **Can a kernel handle a fault, or change segments and gates as it runs?** No. A fault goes to the program that imports the package, and the tables are fixed once a machine is made.
 - **Who may halt?** Any ring, since that's how a program gives its result.
+- **Should `Machine.new` limit memory too?** It doesn't, and a program that asks for more than there is ends the host. `assemble` has `max_bytes`, but a host that takes a `Program` from a stranger has to add up its segments' limits, and look at its `max_call_depth`.
 
 ## Rules that must always hold
 1. Less trusted code enters an inner ring only at a gate's stated entry.
@@ -22,5 +23,4 @@ PROCESSOR.md defines the instructions, the checks and the assembly language. Bey
 - A jump past the end of its segment succeeds, and the fault is reported at its destination.
 - `max_call_depth` counts plain calls and gate calls together, and is 65,536 unless the program sets it.
 - A gate checks an argument's declared length, but doesn't confine the receiver to it. The receiver can reach whatever the first caller could in that segment.
-- A machine reserves its segments' limits, and a quarter more for tags, when it's made. A host that takes segment tables from strangers should check those limits first.
-- The assembler holds each segment in memory up to its last byte of code or data, so two short lines can take 4 GiB before any limit can be checked.
+- A machine reserves its segments' limits when it's made, a quarter more for tags, and a decoded copy of its code that's somewhat larger than the code.

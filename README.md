@@ -34,7 +34,7 @@ const source = """
   """
 
 fn main() {
-  program = rings.assemble(source)
+  program = rings.assemble(source, max_bytes: 1_000_000)
   var machine = rings.Machine.new(program)
   match machine.run(1000) {
     :halted(number) => Console.print("result: {number}")
@@ -48,6 +48,7 @@ fault at app+16 in ring 3: argument 0: can't read 8 bytes at offset 0 of secret,
 ```
 Move `secret` to ring 3, and it prints `result: 42`.
 
+- `max_bytes` limits the total size of the segments. Without it there's no limit, and a few lines can ask for more memory than the host has.
 - A `Program` is plain data. You can edit one, or skip the assembler and build one from your own bytes.
 - `fault.reason` is a variant that you can match on.
 - Between runs, a machine shows its `ring()`, `location()`, `number(register)`, `address(register)` and `bytes(segment)`. `run(1)` takes a single step.

@@ -39,8 +39,9 @@ pub type Access = fault.Access
 
 pub type BadAssembly = line.BadAssembly
 
-// Turns assembly text into a program.
-pub fn assemble(source: Str, _max_bytes: Size = system.default_decode_limit) -> Program
+// Turns assembly text into a program. It fails if the segments' limits would add up to more than
+// `max_bytes`. Pass that for a source that you don't trust, since a line can ask for 4 GiB.
+pub fn assemble(source: Str, max_bytes: Size = system.default_decode_limit) -> Program
     fails BadAssembly {
-  assembler.assemble(source)
+  assembler.assemble(source, max_bytes)
 }

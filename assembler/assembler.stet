@@ -18,10 +18,13 @@ type Assembler {
   names: Names = Names(),
   // The segment that's being filled.
   current: u16? = none,
+  // What the segments' limits may add up to, and what they do so far.
+  max_bytes: Size,
+  total_bytes: Size = 0,
 }
 
-pub fn assemble(source: Str) -> Program fails BadAssembly {
-  var assembler = Assembler {}, second_pass = List<(Deferred, Line)>()
+pub fn assemble(source: Str, max_bytes: Size) -> Program fails BadAssembly {
+  var assembler = Assembler { max_bytes }, second_pass = List<(Deferred, Line)>()
   lines = source.lines()
   for index, text in lines {
     var line = Line(index + 1, text)
@@ -102,14 +105,12 @@ fn Assembler.begin_segment(edit self, kind: Kind, edit line: Line) {
   line.keyword("ring")
   ring = line.ring()
   readers = if line.accept_word("readers") { line.ring() } else { 0 }
-  limit = if kind is :stack {
+  @segments.push(Segment { name, kind, ring, readers, limit: 0 })
+  if kind is :stack {
     line.keyword("limit")
-    line.unsigned()
-  } else {
-    0
+    limit = line.unsigned()
+    @raise_limit(line, limit)
   }
-
-  @segments.push(Segment { name, kind, ring, readers, limit })
 }
 
 // Where the next byte goes.
@@ -118,18 +119,27 @@ fn Assembler.here(self, line: Line) -> Location {
   Location { segment, offset: @segments[segment].limit }
 }
 
+// A segment grows only here, so its size is checked before any memory is taken for it.
+fn Assembler.raise_limit(edit self, line: Line, count: Size) {
+  end = @here(line)
+  if count > @max_bytes - @total_bytes {
+    fail line.error("the segments would take more than the max_bytes of {@max_bytes}")
+  }
+
+  @segments[end.segment].limit =
+    u32.of(count + end.offset) else fail line.error("the segment's limit doesn't fit in 32 bits")
+  @total_bytes += count
+}
+
 // Zeros at the end of a segment only raise its limit, so they take no room in the program.
 fn Assembler.append_zeros(edit self, line: Line, count: Size) {
-  end = @here(line)
-  edit segment = @segments[end.segment]
-
-  // Such a line was meant for another segment, and would take the stack past its declared limit.
+  // After a stack, the line was meant for another segment, and would change the declared limit.
+  segment = @segments[@here(line).segment]
   if segment.kind is :stack {
     fail line.error("this would go in the stack {segment.name}, which can't hold code or data")
   }
 
-  segment.limit =
-    u32.of(count + end.offset) else fail line.error("the segment's limit doesn't fit in 32 bits")
+  @raise_limit(line, count)
 }
 
 fn Assembler.append(edit self, line: Line, bytes: [u8]) {
