@@ -53,6 +53,14 @@ test "a gate declares its parameters" {
   ]
 }
 
+// A search through the names for each length would run far past a test's time limit.
+test "a gate's lengths are found quickly, however many parameters it has" {
+  count = 200_000
+  buffers = List.filled_by(count, i => "buffer{i}: read size, ").join("")
+  program = rings.assemble("gate g({buffers}size) at app callers 3\ncode app ring 3\nstart app")
+  expect program.gates[0].parameters[count - 1] == :address(:read, :argument(count))
+}
+
 fn error_in(source: Str) -> Text { error_within(source, system.default_decode_limit) }
 
 fn error_within(source: Str, max_bytes: Size) -> Text {
