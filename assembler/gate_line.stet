@@ -26,11 +26,10 @@ fn read_parameters(edit line: Line) -> List<Parameter> {
     declared[name] = read_kind(edit line)
   }
 
-  names = declared.keys()
   declared.map((_, kind) => match kind {
     :complete(parameter) => parameter
     :sized_by(mode, name) => {
-      position = names.find(name) else fail line.error("there's no parameter named {name}")
+      position = declared.position(name) else fail line.error("there's no parameter named {name}")
       :address(mode, :argument(position))
     }
   })
