@@ -17,3 +17,9 @@ test "a rogue reader gets the keys only in ring 0" {
   expect with_reader_in(each(1, 2), "rogue_reader")
     .contains("can't read 7 bytes at offset 0 of keys")
 }
+
+test "an app isn't left with the last letter on the screen" {
+  var machine = Machine(rings.assemble(source))
+  expect machine.run(10_000) == :halted(0)
+  expect machine.number(3) != 'w'
+}
