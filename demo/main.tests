@@ -23,3 +23,18 @@ test "an app isn't left with the last letter on the screen" {
   expect machine.run(10_000) == :halted(0)
   expect machine.number(3) != 'w'
 }
+
+fn registers_after_reading(screen: [u8], reader_ring: Ring) -> (List<Int>, List<rings.Address>) {
+  var program = rings.assemble(source)
+  program.segments[segment_named(program, "reader")].ring = reader_ring
+  program.segments[segment_named(program, "screen")].contents = screen
+
+  var machine = Machine(program)
+  expect machine.run(10_000) == :halted(0)
+  (List.filled_by(16, i => machine.number(u8(i))), List.filled_by(8, i => machine.address(u8(i))))
+}
+
+test "an app's registers are the same whatever is on the screen" (screen: [u8; 12]) {
+  ring: Ring = each(0, 1, 2)
+  expect registers_after_reading(screen, ring) == registers_after_reading([], ring)
+}
