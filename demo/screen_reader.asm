@@ -41,6 +41,7 @@ next_byte:
   jump next_byte
 done:
   store64 r2, [a1]
+  mov r3, 0               ; Registers go back as they are, and this one has a byte of the text.
   ret
 
 gate announce(text: read size, size) at reader.announce callers 3
