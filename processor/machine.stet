@@ -162,8 +162,16 @@ pub fn Machine.run(edit self, max_steps: Size) -> Outcome {
     if (old self).may_enter(number) {
       result is :out_of_steps and @location() == @gates[number].entry
     } else {
-      result is :faulted(_) and self == old self
+      result is :faulted(fault)
+        and (old self).gate_fault(number) == fault.reason
+        and fault.ring == @ring()
+        and fault.location == @location()
+        and self == old self
     }
+  }
+
+  claim if max_steps == 1 and @ring() < (old self).ring() {
+    @holds_only_rights_of((old self).ring())
   }
 
   claim if max_steps == 1 and @ring() < (old self).ring() {
@@ -190,6 +198,10 @@ pub fn Machine.run(edit self, max_steps: Size) -> Outcome {
       } else {
         @ring() >= (old self).ring()
       }
+    }
+
+    invariant if max_steps == 1 and @ring() < (old self).ring() {
+      @holds_only_rights_of((old self).ring())
     }
 
     invariant if max_steps == 1 and steps_left == 0 and (old self).returning_to() is some(caller) {
@@ -223,9 +235,12 @@ fn Machine.run_segment(edit self, edit steps_left: Size) -> Outcome? fails Reaso
     if (old self).may_enter(number) {
       succeeds and result is none and @location() == @gates[number].entry
     } else {
-      fails and self == old self
+      fails reason and (old self).gate_fault(number) == reason and self == old self
     }
   }
+
+  // What goes inward has no more than the caller's rights.
+  claim if @ring() < (old self).ring() { @holds_only_rights_of((old self).ring()) }
 
   // A gate call's `ret` always goes back to its caller.
   claim if old steps_left > 0 and (old self).returning_to() is some(caller) {
@@ -257,6 +272,16 @@ inline fn Machine.run_core(edit self, edit steps_left: Size) -> Exit? fails Reas
   }
 
   @core.run(@code[@segment], context, edit steps_left)
+}
+
+// Whether no address in a0 to a7, or on the stack, is trusted more than this ring.
+spec fn Machine.holds_only_rights_of(self, ring: Ring) -> Bool {
+  stack = @core.pointers[stack_register]
+  entry = @descriptors.get(stack.address.segment) else return false
+  (every register in 0..stack_register { @core.pointers[register].address.trust >= ring })
+    and every word in stack.word()..(entry.base + entry.limit) / word_size {
+      if @core.memory.address_in(word) is some(address) { address.trust >= ring }
+    }
 }
 
 spec fn Machine.next_instruction(self) -> Instruction? { @code[@segment].get(@core.next) }
