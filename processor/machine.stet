@@ -2,7 +2,7 @@
 
 part machine_secrecy
 
-import ./core { Context, Core, Exit }
+import ./core { Context, Core, Ending, Exit }
 import ./fault { Fault, Reason }
 import ./gates { Arguments, ReadyGate }
 import ./instruction { AddressSource, Instruction, Position, Source, last_position, stack_register }
@@ -250,6 +250,23 @@ fn Machine.run_segment(edit self, edit steps_left: Size) -> Outcome? fails Reaso
   claim if old steps_left == 0 { succeeds and result == :out_of_steps and self == old self }
   claim if old steps_left == 1 and @ring() < (old self).ring() {
     (old self).next_instruction() is some(:enter(_))
+  }
+
+  // It adds nothing to what the core, `enter` and `leave` do, so their claims hold for a whole run.
+  claim (old self).after_core(old steps_left) is some(stop) and match stop.ending {
+    :goes_on => self == stop.machine and succeeds and result == :out_of_steps
+    :faulted(expected) => self == stop.machine and fails reason and reason == expected
+    :exited(:halt(number)) => self == stop.machine and succeeds and result == :halted(number)
+    :exited(exit) => {
+      call = if exit is :enter(number) {
+        stop.machine.after_entering(number)
+      } else {
+        stop.machine.after_leaving()
+      }
+
+      (succeeds and result is none and call == Call { machine: self, reason: none })
+        or (fails reason and call == Call { machine: self, reason })
+    }
   }
 
   match @run_core(edit steps_left) {
