@@ -65,7 +65,7 @@ These hold for any program and any bytes.
 - The ring becomes more trusted only by an `enter`, which arrives at the entry of the gate that its bytes name.
 - A gate call goes through if it passes every check that PROCESSOR.md lists, and only then. That includes each argument's kind, and each address's rights and length, by the least trusted ring that has held it.
 - A call that's refused reports the first check that failed, and leaves the whole machine unchanged. Any other instruction that faults changes nothing either.
-- An inward call starts the inner stack with just the arguments, as they were pushed, and writes no other memory.
+- An inward call starts the inner stack with just the arguments, as they were pushed, and writes no other memory. So what earlier calls left in the rest of that stack is still there.
 - A `ret` lands just after the latest `call` or `enter` that hasn't returned, and never goes inward. After a gate call, the caller has its own stack back, without the arguments.
 
 **Addresses and memory**
@@ -88,6 +88,6 @@ The proofs start from a `Program`, and speak of instructions once they're decode
 - What arithmetic and `trust` compute, where jumps land, how far `sp` moves within a ring, and that an instruction leaves the other number registers alone.
 - When an instruction faults, unless it's an access, a gate call or a gate call's return, and which fault it reports, unless it's a gate call.
 - That a run counts its steps exactly, and gives the same result however it's split up.
-- The assembler, and the wording of faults and errors. The assembler and `describe` keep some run-time guards, which no proof covers.
+- The assembler, including `max_bytes`, and the wording of faults and errors. The assembler and `describe` keep some run-time guards, which no proof covers.
 
 The first four are compared, step by step, with a plain model on 5,000 random programs, which reach every kind of fault. Those vary the order, number and `readers` of their segments, and have gates of up to seven parameters. tests/secrets.tests runs such programs beside twins with other secrets, and tests/attacks.tests has handwritten attacks.
