@@ -81,4 +81,5 @@ A line has one statement, and `;` starts a comment. Numbers are decimal, or hexa
 | `words 1, -2` | Adds signed 64-bit numbers, with no padding before them |
 | `zeros 100` | Adds that many zero bytes |
 | `gate fill(buffer: write size, size, pattern: read 4) at kernel.fill callers 3` | Declares a gate. A plain parameter is a number. An address has `read` or `write`, and a length that's fixed or names a number parameter |
+| `gate help(n) at helper callers 3 budget 1000` | Declares a gate that has a budget, of 0 to 4,294,967,295 steps |
 | `start app.main` | Says where the program starts |

@@ -10,7 +10,9 @@ pub fn read_gate(edit line: Line, name: Str, names: Names) -> Gate {
   line.keyword("at")
   entry = names.read_location(edit line)
   line.keyword("callers")
-  Gate { name, entry, callers: line.ring(), parameters }
+  callers = line.ring()
+  budget: u32? = if line.accept_word("budget") { line.unsigned() } else { none }
+  Gate { name, entry, callers, parameters, budget }
 }
 
 // A length may name a later parameter, so it's looked up once they've all been read.

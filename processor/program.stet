@@ -45,6 +45,8 @@ pub data Gate {
   // Rings out to this one may call it.
   callers: Ring,
   parameters: List<Parameter> = [],
+  // A call through a gate that has a budget is contained, and may take this many steps in its ring.
+  budget: u32? = none,
 }
 
 pub data Program {

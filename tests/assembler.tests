@@ -53,6 +53,28 @@ test "a gate declares its parameters" {
   ]
 }
 
+fn gate_ending_in(ending: Str) -> Text { "gate g() at app callers 3 {ending}" }
+
+fn budget_in(ending: Str) -> u32? {
+  rings.assemble("{gate_ending_in(ending)}\ncode app ring 3\nstart app").gates[0].budget
+}
+
+test budget_in {
+  ""                  => none
+  "; budget 5"        => none
+  "budget 0"          => 0
+  "budget 1000"       => 1000
+  "budget 4294967295" => 0xffff_ffff
+}
+
+test "a budget fits in 32 unsigned bits, and is written last" {
+  budget = each("-1", "4294967296", "lots")
+  expect error_in("start app\ncode app ring 3\n{gate_ending_in("budget {budget}")}")
+    == "line 3: expected a number from 0 to 4294967295, but found `{budget}`"
+  expect problem_in("gate g() at app budget 5 callers 3")
+    == "expected `callers`, but found `budget 5 callers 3`"
+}
+
 // A search through the names for each length would run far past a test's time limit.
 test "a gate's lengths are found quickly, however many parameters it has" {
   count = 200_000
