@@ -41,6 +41,21 @@ An inward call then starts the inner ring's stack afresh, with copies of the arg
 
 `ret` goes back to the caller's ring and stack, drops the arguments, and lowers the trust of each address register to at most the caller's. Registers otherwise pass both ways as they are, so an inner ring should clear any that hold a secret. Return addresses are kept in the processor, and not on a stack.
 
+## Contained calls
+A call through a gate that has a `budget` is **contained**, whether it goes inward or stays in its ring. It has the same checks, and a refusal is the caller's own fault. Until it returns, it **covers** all that runs in its entry's ring, including deeper calls within that ring. It doesn't cover more trusted rings. A fault or a `halt` that no call covers ends the run.
+
+The caller finds a status in `r15`:
+
+| Status | When |
+|-|-|
+| 0 | The call returned. The other registers pass back as from any gate call |
+| 1 | An instruction faulted, and this was the newest call that covered it |
+| 2 | The same, for a `halt` |
+
+A failure takes two of the run's steps:
+1. The first only records it, against the call's gate. The location, ring, registers, stacks and memory stay as they were, so a host that takes single steps can examine them.
+2. The second always follows, and drops the failed call and all calls made under it. The caller goes on after its `enter`, in its own ring and on its own stack, without the arguments. `r0` to `r14` and `a0` to `a7` are as they were at that `enter`. Memory keeps what was written, and the gate stays open.
+
 ## Instructions
 Each is eight bytes: the opcode, the fields a, b and c, and a little-endian constant k of 32 bits. Unused fields are ignored. Below, `Ra` is the number register that field a names, and `Aa` is the address register.
 
@@ -48,7 +63,7 @@ A *value* is `Rc + k` with k signed, and is written `5`, `r1`, `r1 + 5` or `r1 -
 
 | Opcode (hex) | Assembly | What it does |
 |-|-|-|
-| 01 | `halt Ra` | Ends the run, with Ra as its result |
+| 01 | `halt Ra` | Ends the run, with Ra as its result, unless a call covers it |
 | 10 to 14 | `add` `sub` `mul` `div` `rem` `Ra, Rb, value` | Division is signed, and rounds toward 0 |
 | 15 to 17 | `and` `or` `xor` `Ra, Rb, value` | |
 | 18 to 1a | `shl` `shr` `sar` `Ra, Rb, value` | Shifts by the value's low 6 bits. `sar` keeps the sign |

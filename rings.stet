@@ -36,6 +36,9 @@ pub type Fault = fault.Fault
 pub type Reason = fault.Reason
 pub type Refusal = fault.Refusal
 pub type Access = fault.Access
+pub type Failures = fault.Failures
+pub type Failure = fault.Failure
+pub type Cause = fault.Cause
 
 pub type BadAssembly = line.BadAssembly
 

@@ -1,4 +1,4 @@
-// What the processor reports when it refuses an instruction.
+// What the processor reports when it refuses an instruction, or a contained call fails.
 
 import ./program { Location, Mode, Program, Ring }
 
@@ -34,10 +34,28 @@ pub data Access { mode: Mode, segment: u16, offset: Int, size: Int, trust: Ring 
 // If several of these apply, the first is reported.
 pub type Refusal = read_only | too_little_trust | past_limit | misaligned | not_an_address
 
+// A contained call through `gate` failed, and the instruction at `location` wasn't carried out.
+pub data Failure { gate: u32, cause: Cause, ring: Ring, location: Location }
+
+pub type Cause = faulted(Reason) | halted(Int)
+
+// How many of a gate's calls have failed, and the last that did.
+pub data Failures { count: Int = 0, latest: Failure? = none }
+
 // Puts the fault into words, using the names in the program that it came from.
 pub fn Fault.describe(self, program: Program) -> Text {
-  place = "{segment_name(program, @location.segment)}+{@location.offset}"
-  "fault at {place} in ring {@ring}: {@reason.describe(program)}"
+  "fault at {place_name(program, @location, @ring)}: {@reason.describe(program)}"
+}
+
+// Puts the failure into words, in the same way.
+pub fn Failure.describe(self, program: Program) -> Text {
+  place = place_name(program, @location, @ring)
+  what = match @cause {
+    :faulted(reason) => Fault { reason, ring: @ring, location: @location }.describe(program)
+    :halted(number) => "halted at {place} with result {number}"
+  }
+
+  "call through {gate_name(program, @gate)} failed: {what}"
 }
 
 fn Reason.describe(self, program: Program) -> Text {
@@ -74,6 +92,10 @@ fn Access.describe(self, refusal: Refusal, program: Program) -> Text {
 
   bytes = @size.with_noun("byte", "bytes")
   "can't {@mode} {bytes} at offset {@offset} of {segment_name(program, @segment)}, as {why}"
+}
+
+fn place_name(program: Program, location: Location, ring: Ring) -> Text {
+  "{segment_name(program, location.segment)}+{location.offset} in ring {ring}"
 }
 
 fn segment_name(program: Program, number: u16) -> Text {

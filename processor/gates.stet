@@ -11,6 +11,7 @@ pub data ReadyGate {
   ring: Ring,
   callers: Ring,
   parameters: List<Parameter>,
+  budget: u32?,
   empty_stack: Pointer,
 }
 
@@ -23,7 +24,10 @@ pub spec fn ReadyGate.matches(self, descriptors: [Descriptor]) -> Bool {
 }
 
 pub spec fn ReadyGate.describes(self, gate: Gate) -> Bool {
-  @entry == gate.entry and @callers == gate.callers and @parameters == gate.parameters
+  @entry == gate.entry
+    and @callers == gate.callers
+    and @parameters == gate.parameters
+    and @budget == gate.budget
 }
 
 pub fn ReadyGate.new(gate: Gate, descriptors: [Descriptor], stacks: Stacks) -> ReadyGate {
@@ -38,6 +42,7 @@ pub fn ReadyGate.new(gate: Gate, descriptors: [Descriptor], stacks: Stacks) -> R
     ring,
     callers: gate.callers,
     parameters: gate.parameters,
+    budget: gate.budget,
     empty_stack: stacks.of(ring),
   }
 }

@@ -2,8 +2,9 @@
 
 part machine_secrecy
 
+import ./containment { Containment }
 import ./core { Context, Core, Ending, Exit }
-import ./fault { Fault, Reason }
+import ./fault { Cause, Failure, Failures, Fault, Reason }
 import ./gates { Arguments, ReadyGate }
 import ./instruction { AddressSource, Instruction, Position, Source, last_position, stack_register }
 import ./memory { Memory }
@@ -19,6 +20,17 @@ spec fn Caller.matches(self, descriptors: [Descriptor]) -> Bool {
   @segment < descriptors.size and @stack.is_stack_of(descriptors, descriptors[@segment].ring)
 }
 
+// Where a contained call leaves its status, which is 0 if it returns.
+const status_register = 15
+
+table status_of(cause: Cause) -> Int {
+  :faulted(_) => 1
+  :halted(_)  => 2
+}
+
+// A failure that has been recorded. `position` is its call's place among the contained ones.
+data Failing { position: Size, status: Int }
+
 pub type Machine {
   descriptors: List<Descriptor>,
   // Code can't be written, so it's decoded just once. Other segments have no instructions.
@@ -30,6 +42,10 @@ pub type Machine {
   core: Core,
   // The gate calls that haven't returned, oldest first.
   callers: List<Caller> = [],
+  contained: Containment = Containment(),
+  // The call that the next step will drop.
+  failing: Failing? = none,
+  failures_by_gate: List<Failures>,
 }
   claim @code.size == @descriptors.size
     and every instructions in @code { instructions.size <= last_position }
@@ -133,6 +149,7 @@ pub fn Machine.new(program: Program) -> Machine fails BadProgram {
       pointers: [stack; stack_register + 1],
       memory: initial,
     },
+    failures_by_gate: List.filled(program.gates.size, Failures {}),
   }
 }
 
@@ -151,8 +168,9 @@ spec fn is_code_of(code: [Instruction], entry: Descriptor, memory: Memory) -> Bo
     }
 }
 
-// Runs at most `max_steps` instructions. After `:out_of_steps`, another run carries on from there.
-// The machine stays at an instruction that halts or faults, so another run gives the same outcome.
+// Takes at most `max_steps` steps. An instruction is one, and a contained call's failure is two.
+// After `:out_of_steps`, another run carries on from there. The machine stays at an instruction
+// whose halt or fault ends the run, so another run gives the same outcome.
 pub fn Machine.run(edit self, max_steps: Size) -> Outcome {
   claim terminates
   claim never panics
@@ -182,7 +200,7 @@ pub fn Machine.run(edit self, max_steps: Size) -> Outcome {
     result is :out_of_steps and @has_resumed(caller)
   }
 
-  // It's `run_segment`, repeated. That lets a proof compare two runs.
+  // It's `run_stage`, repeated. That lets a proof compare two runs.
   spec whole = (old self).after_running(max_steps)
 
   claim whole is some(finish) and finish.machine == self and finish.outcome == result
@@ -208,12 +226,58 @@ pub fn Machine.run(edit self, max_steps: Size) -> Outcome {
       @has_resumed(caller)
     }
 
+    if @run_stage(edit steps_left) is some(outcome) { return outcome }
+  }
+}
+
+// Takes one of a failure's two steps, or runs some of a segment. Returns none if the run goes on.
+fn Machine.run_stage(edit self, edit steps_left: Size) -> Outcome? {
+  if steps_left == 0 { return :out_of_steps }
+  if @failing is some(failing) {
+    @drop_failed_call(failing)
+  } else {
     ending = @run_segment(edit steps_left) catch reason {
-      return :faulted(Fault { reason, ring: @ring(), location: @location() })
+      Outcome.faulted(Fault { reason, ring: @ring(), location: @location() })
     }
 
-    if ending is some(outcome) { return outcome }
+    cause: Cause = match try ending {
+      :faulted(fault) => :faulted(fault.reason)
+      :halted(number) => :halted(number)
+      :out_of_steps => return none
+    }
+
+    position = @contained.newest(@ring()) else return ending
+    @record_failure(position, cause)
   }
+
+  steps_left -= 1
+  none
+}
+
+fn Machine.record_failure(edit self, position: Size, cause: Cause) {
+  gate = @contained.calls[position].gate
+  latest = Failure { gate, cause, ring: @ring(), location: @location() }
+
+  // No host runs for long enough to fill the count, but `run` is proved never to panic.
+  count = @failures_by_gate[gate].count.saturating_add(1)
+  @failures_by_gate[gate] = Failures { count, latest }
+  @failing = Failing { position, status: status_of(cause) }
+}
+
+fn Machine.drop_failed_call(edit self, failing: Failing) {
+  Failing { position, status } = failing
+  call = @contained.calls[position]
+  caller = @callers[call.depth]
+  @segment = caller.segment
+  @core.next = caller.next
+  @core.numbers = call.numbers
+  @core.numbers[status_register] = status
+  @core.pointers = call.pointers
+  @core.pointers[stack_register] = caller.stack
+  @core.returns.truncate(caller.returns)
+  @callers.truncate(call.depth)
+  @contained.drop_from(position)
+  @failing = none
 }
 
 // Runs up to and including the next gate call or its return. Returns none if the run goes on.
@@ -402,6 +466,7 @@ fn Machine.enter(edit self, number: u32) fails Reason {
     @core.pointers[stack_register] = inner_stack
   }
 
+  if gate.budget is not none { @contained.begin(number, gate.ring, @callers.size, @core) }
   stack.move_to(end)
   @callers.push(Caller {
     segment: @segment,
@@ -486,6 +551,7 @@ fn Machine.leave(edit self) fails Reason {
   @segment = caller.segment
   @core.next = caller.next
   @core.pointers[stack_register] = caller.stack
+  if @contained.end(@callers.size) { @core.numbers[status_register] = 0 }
 
   // An address that the inner ring leaves in a register mustn't lend its rights to the caller.
   ring = @descriptors[caller.segment].ring
@@ -513,3 +579,6 @@ pub fn Machine.address(self, register: AddressSource) -> Address {
 pub fn Machine.bytes(self, segment: Int) -> [u8]? {
   @core.memory.bytes_of(try @descriptors.get(segment))
 }
+
+// Returns what's known of a gate's failed calls, or none if there's no such gate.
+pub fn Machine.failures(self, gate: Int) -> Failures? { @failures_by_gate.get(gate) }

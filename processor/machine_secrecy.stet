@@ -54,6 +54,12 @@ fn Machine.after_run(self, steps: Size) -> Finish {
 // A machine partway through a run. It has an outcome if the run is over.
 data Stage { machine: Machine, steps_left: Size, outcome: Outcome? }
 
+fn Machine.after_stage(self, steps: Size) -> Stage? {
+  var machine = copy self, steps_left = steps
+  outcome = machine.run_stage(edit steps_left)
+  Stage { machine, steps_left, outcome }
+}
+
 fn Machine.after_segment(self, steps: Size) -> Stage? {
   var machine = copy self, steps_left = steps
   outcome = machine.run_segment(edit steps_left) catch reason {
@@ -67,7 +73,7 @@ fn Machine.after_segment(self, steps: Size) -> Stage? {
 spec fn Machine.after_running(self, steps: Size) -> Stage? {
   decreases steps
 
-  stage = try @after_segment(steps)
+  stage = try @after_stage(steps)
   if stage.outcome is none and stage.steps_left < steps {
     stage.machine.after_running(stage.steps_left)
   } else {

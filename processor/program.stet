@@ -88,6 +88,9 @@ pub fn Program.find_segment(self, name: Str) -> Int? {
   @segments.find_where(segment => segment.name == name)
 }
 
+// Returns the number of the first gate that has this name.
+pub fn Program.find_gate(self, name: Str) -> Int? { @gates.find_where(gate => gate.name == name) }
+
 pub fn Program.validate(self) fails BadProgram {
   claim succeeds == @is_valid()
 

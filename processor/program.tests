@@ -19,6 +19,12 @@ test "a segment is found by its name" {
   expect smallest().find_segment("kernel") is none
 }
 
+test "so is a gate" {
+  gates = ["g", "k"].map(name => Gate { name, entry: smallest().start, callers: 3 })
+  expect Program { ..smallest(), gates }.find_gate("k") == 1
+  expect smallest().find_gate("k") is none
+}
+
 test "contents have to fit their segment" {
   expect with_segment(:variables, 0, 3, "abc").validate() succeeds
   expect with_segment(:variables, 0, 2, "abc").validate() fails :contents_past_limit("extra")

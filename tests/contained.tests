@@ -1,0 +1,184 @@
+// Calls through gates that have budgets.
+import rings { Address, Failure, Failures, Location, Machine, Outcome, Program, stack_register }
+
+// The program that each test starts from. `more` has any other declarations.
+data Source {
+  helper: Str,
+  kernel: Str = "ret",
+  app: Str = "mov r1, 5\npush r1\nenter g\nhalt r15",
+  g_ending: Str = "budget 10",
+  k_ending: Str = "callers 2",
+  more: Str = "",
+}
+
+// The numbers of its segments.
+const s2 = 1
+const s3 = 2
+const state = 3
+const app = 4
+const helper = 5
+
+fn Source.program(self) -> Program {
+  rings.assemble("""
+    stack s0 ring 0 limit 256
+    stack s2 ring 2 limit 256
+    stack s3 ring 3 limit 256
+    variables state ring 2
+      words 0
+    gate g(n) at helper callers 3 {@g_ending}
+    gate k() at kernel {@k_ending}
+    start app
+    code app ring 3
+    {@app}
+    code helper ring 2
+    {@helper}
+    code kernel ring 0
+    {@kernel}
+    {@more}
+    """)
+}
+
+data Ran { program: Program, machine: Machine, outcome: Outcome }
+
+fn Source.run(self, steps: Size = 10_000) -> Ran {
+  program = @program()
+  var machine = Machine(program)
+  outcome = machine.run(steps)
+  Ran { program, machine, outcome }
+}
+
+// A line for each gate that has failures, with their count and the latest.
+fn Ran.failures(self) -> List<Text> {
+  var lines = List<Text>()
+  for gate in 0..@program.gates.size {
+    Failures { count, latest } = @machine.failures(gate) else panic("the gate exists")
+    expect (count == 0) == (latest is none)
+    if latest is some(failure) { lines.push("{count} {failure.describe(@program)}") }
+  }
+
+  lines
+}
+
+fn Ran.fault(self) -> Text? {
+  if @outcome is :faulted(fault) { fault.describe(@program) } else { none }
+}
+
+fn Ran.state(self) -> u64? { @machine.bytes(state)?.le64(0) }
+
+// All that a host can examine, apart from the failures.
+fn Ran.view(self) -> (u8, Location, List<Int>, List<Address>, List<List<u8>>) {
+  (
+    @machine.ring(),
+    @machine.location(),
+    List.filled_by(17, i => @machine.number(u8(i))),
+    List.filled_by(9, i => @machine.address(u8(i))),
+    List.filled_by(@program.segments.size, i => copy (@machine.bytes(i) else panic("it exists"))),
+  )
+}
+
+test "a contained call that returns passes its registers back, with 0 in r15" {
+  source = Source { helper: "mov r15, 9\nmov r1, 6\nret", g_ending: "budget 3" }
+  ran = source.run()
+  expect ran.outcome == :halted(0) and ran.machine.number(1) == 6 and ran.failures() == []
+  expect Source { ..source, g_ending: "" }.run().outcome == :halted(9)
+}
+
+test "a return from a call that isn't contained leaves r15 alone, even under one that is" {
+  ran = Source { helper: "enter k\nmov r1, r15\nret", kernel: "mov r15, 9\nret" }.run()
+  expect ran.outcome == :halted(0) and ran.machine.number(1) == 9
+}
+
+const crashing = "mov r1, 42\naddr a0, state\ndiv r1, r1, 0"
+
+test "a fault fails the call, and the caller has its registers back" {
+  ran = Source { helper: crashing }.run()
+  top = Address { segment: s3, offset: 256, trust: 3 }
+  expect ran.outcome == :halted(1) and ran.machine.number(1) == 5
+  expect ran.machine.address(0) == top and ran.machine.address(stack_register) == top
+  expect ran.failures()
+    == ["1 call through g failed: fault at helper+16 in ring 2: division by zero"]
+}
+
+test "a host reads a failure as data" {
+  machine = Source { helper: crashing }.run().machine
+  location = Location { segment: helper, offset: 16 }
+  latest = Failure { gate: 0, cause: :faulted(:divide_by_zero), ring: 2, location }
+  expect machine.failures(0) == Failures { count: 1, latest }
+  expect machine.failures(1) == Failures { count: 0, latest: none }
+  expect machine.failures(each(-1, 2)) is none
+}
+
+test "without a budget, that fault ends the run" {
+  ran = Source { helper: crashing, g_ending: "" }.run()
+  expect ran.fault() == "fault at helper+16 in ring 2: division by zero" and ran.failures() == []
+}
+
+test "a halt fails the call, and memory keeps what the helper wrote" {
+  ran = Source { helper: "addr a0, state\nstore64 r1, [a0]\nhalt r1" }.run()
+  expect ran.outcome == :halted(2) and ran.state() == 5
+  expect ran.failures() == ["1 call through g failed: halted at helper+16 in ring 2 with result 5"]
+}
+
+test "a call doesn't cover a more trusted ring" {
+  ran = Source { helper: "enter k\nret", kernel: "div r1, r1, 0" }.run()
+  expect ran.fault() == "fault at kernel+0 in ring 0: division by zero" and ran.failures() == []
+  expect Source { helper: "enter k\nret", kernel: "halt r1" }.run().outcome == :halted(5)
+}
+
+test "a refused gate call in covered code is recorded before anything changes" {
+  source = Source { helper: "enter k\nret", k_ending: "callers 1" }
+  expect source.run(4).view() == source.run(3).view() and source.run(3).failures() == []
+  expect source.run(4).failures()
+    == ["1 call through g failed: fault at helper+0 in ring 2: gate k is closed to this ring"]
+  expect source.run().outcome == :halted(1)
+}
+
+test "the refusal of a contained call is its caller's own fault" {
+  ran = Source { helper: "enter k\nret", app: "mov r1, 5\nenter g\nhalt r15" }.run()
+  expect ran.fault() == "fault at app+8 in ring 3: the stack has fewer words than the gate takes"
+  expect ran.failures() == []
+}
+
+test "a failure drops the calls made under it, and keeps those that led to it" {
+  ran = Source {
+    app: "call ask\nhalt r15\nask: push r1\nenter g\nret",
+    helper: "call deeper\ndeeper: enter h",
+    more: "gate h() at other callers 2\ncode other ring 2\ncall last\nlast: halt zero",
+  }.run()
+
+  expect ran.outcome == :halted(2)
+  expect ran.machine.location() == Location { segment: app, offset: 8 }
+  expect ran.failures() == ["1 call through g failed: halted at other+8 in ring 2 with result 0"]
+}
+
+test "a fault fails only the newest call that covers it, even within a ring" {
+  ran = Source {
+    helper: "push r1\nenter h\nmov r1, r15\nlea a1, [sp]\nret",
+    more: "gate h(n) at other callers 2 budget 5\ncode other ring 2\nreserve 64",
+  }.run()
+
+  expect ran.outcome == :halted(0) and ran.machine.number(1) == 1
+  expect ran.machine.address(1) == Address { segment: s2, offset: 248, trust: 3 }
+  expect ran.failures()
+    == ["1 call through h failed: fault at other+8 in ring 2: this is past the end of the code"]
+}
+
+test "a million failures use up no depth and no stack" {
+  ran = Source {
+    helper: "div r1, r1, 0",
+    app: """
+        mov r2, 1000000
+      again:
+        push r1
+        enter g
+        add r3, r3, r15
+        sub r2, r2, 1
+        bne r2, zero, again
+        halt r3
+      """,
+  }.run(10_000_000)
+
+  expect ran.outcome == :halted(1_000_000)
+  expect ran.failures()
+    == ["1000000 call through g failed: fault at helper+0 in ring 2: division by zero"]
+}
