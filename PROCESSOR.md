@@ -44,15 +44,16 @@ An inward call then starts the inner ring's stack afresh, with copies of the arg
 ## Contained calls
 A call through a gate that has a `budget` is **contained**, whether it goes inward or stays in its ring. It has the same checks, and a refusal is the caller's own fault. Until it returns, it **covers** all that runs in its entry's ring, including deeper calls within that ring. It doesn't cover more trusted rings. A fault or a `halt` that no call covers ends the run.
 
-The caller finds a status in `r15`:
+Each instruction that's carried out takes one step from the budget of every call that covers it. A call's final `ret` counts, and its own `enter` doesn't. The caller finds a status in `r15`:
 
 | Status | When |
 |-|-|
 | 0 | The call returned. The other registers pass back as from any gate call |
 | 1 | An instruction faulted, and this was the newest call that covered it |
 | 2 | The same, for a `halt` |
+| 3 | Before an instruction, this was the oldest call that covered it and had no budget left. That's checked first |
 
-A failure takes two of the run's steps:
+A failure takes two of the run's steps, and no budget:
 1. The first only records it, against the call's gate. The location, ring, registers, stacks and memory stay as they were, so a host that takes single steps can examine them.
 2. The second always follows, and drops the failed call and all calls made under it. The caller goes on after its `enter`, in its own ring and on its own stack, without the arguments. `r0` to `r14` and `a0` to `a7` are as they were at that `enter`. Memory keeps what was written, and the gate stays open.
 

@@ -37,7 +37,7 @@ pub type Refusal = read_only | too_little_trust | past_limit | misaligned | not_
 // A contained call through `gate` failed, and the instruction at `location` wasn't carried out.
 pub data Failure { gate: u32, cause: Cause, ring: Ring, location: Location }
 
-pub type Cause = faulted(Reason) | halted(Int)
+pub type Cause = faulted(Reason) | halted(Int) | out_of_steps
 
 // How many of a gate's calls have failed, and the last that did.
 pub data Failures { count: Int = 0, latest: Failure? = none }
@@ -53,6 +53,7 @@ pub fn Failure.describe(self, program: Program) -> Text {
   what = match @cause {
     :faulted(reason) => Fault { reason, ring: @ring, location: @location }.describe(program)
     :halted(number) => "halted at {place} with result {number}"
+    :out_of_steps => "out of steps at {place}"
   }
 
   "call through {gate_name(program, @gate)} failed: {what}"

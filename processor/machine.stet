@@ -24,8 +24,9 @@ spec fn Caller.matches(self, descriptors: [Descriptor]) -> Bool {
 const status_register = 15
 
 table status_of(cause: Cause) -> Int {
-  :faulted(_) => 1
-  :halted(_)  => 2
+  :faulted(_)   => 1
+  :halted(_)    => 2
+  :out_of_steps => 3
 }
 
 // A failure that has been recorded. `position` is its call's place among the contained ones.
@@ -235,6 +236,8 @@ fn Machine.run_stage(edit self, edit steps_left: Size) -> Outcome? {
   if steps_left == 0 { return :out_of_steps }
   if @failing is some(failing) {
     @drop_failed_call(failing)
+  } else if @contained.tightest(@ring()) is some(call) and @contained.budget_left(call) == 0 {
+    @record_failure(call, :out_of_steps)
   } else {
     ending = @run_segment(edit steps_left) catch reason {
       Outcome.faulted(Fault { reason, ring: @ring(), location: @location() })
@@ -243,6 +246,7 @@ fn Machine.run_stage(edit self, edit steps_left: Size) -> Outcome? {
     cause: Cause = match try ending {
       :faulted(fault) => :faulted(fault.reason)
       :halted(number) => :halted(number)
+      // The next stage finds whether it was the run's steps that were used up, or a budget.
       :out_of_steps => return none
     }
 
@@ -344,15 +348,33 @@ fn Machine.run_segment(edit self, edit steps_left: Size) -> Outcome? fails Reaso
   none
 }
 
+// The core knows nothing of budgets. It's given no more steps than they have, and charged
+// afterward.
 inline fn Machine.run_core(edit self, edit steps_left: Size) -> Exit? fails Reason {
+  ring = @ring()
+  allowed = if @contained.tightest(ring) is some(call) {
+    min(steps_left, @contained.budget_left(call))
+  } else {
+    steps_left
+  }
+
   context = Context {
     descriptors: @descriptors,
-    ring: @ring(),
+    ring,
     outer_returns: @callers.last()?.returns else 0,
     max_returns: @max_call_depth - @callers.size,
   }
 
-  @core.run(@code[@segment], context, edit steps_left)
+  var unused: Size = allowed
+  exit = @core.run(@code[@segment], context, edit unused) catch reason {
+    @contained.charge(ring, allowed - unused)
+    steps_left -= allowed - unused
+    fail reason
+  }
+
+  @contained.charge(ring, allowed - unused)
+  steps_left -= allowed - unused
+  exit
 }
 
 // Whether no address in a0 to a7, or on the stack, is trusted more than this ring.
@@ -466,7 +488,12 @@ fn Machine.enter(edit self, number: u32) fails Reason {
     @core.pointers[stack_register] = inner_stack
   }
 
-  if gate.budget is not none { @contained.begin(number, gate.ring, @callers.size, @core) }
+  // The `enter` is charged to the calls that cover it, which don't include the one that it makes.
+  @contained.charge(@ring(), 1)
+  if gate.budget is some(budget) {
+    @contained.begin(number, gate.ring, budget, @callers.size, @core)
+  }
+
   stack.move_to(end)
   @callers.push(Caller {
     segment: @segment,
@@ -548,6 +575,7 @@ fn Machine.leave(edit self) fails Reason {
   }
 
   caller = @callers.pop() else fail :nothing_to_return_to
+  @contained.charge(@descriptors[@segment].ring, 1)
   @segment = caller.segment
   @core.next = caller.next
   @core.pointers[stack_register] = caller.stack

@@ -163,6 +163,105 @@ test "a fault fails only the newest call that covers it, even within a ring" {
     == ["1 call through h failed: fault at other+8 in ring 2: this is past the end of the code"]
 }
 
+test "a call's final ret needs a step of its budget, and its enter doesn't" {
+  (budget, offset) = each((2, 16), (0, 0))
+  ran = Source { helper: "mov r15, 9\nmov r1, 6\nret", g_ending: "budget {budget}" }.run()
+  expect ran.outcome == :halted(3) and ran.machine.number(1) == 5
+  expect ran.failures() == ["1 call through g failed: out of steps at helper+{offset} in ring 2"]
+}
+
+test "a budget that's used up comes before a fault or a halt" {
+  ran = Source {
+    helper: "mov r1, 6\n{each("div r1, r1, 0", "halt r1", "")}",
+    g_ending: "budget 1",
+  }.run()
+
+  expect ran.outcome == :halted(3)
+  expect ran.failures() == ["1 call through g failed: out of steps at helper+8 in ring 2"]
+}
+
+const spinning = "spin: jump spin"
+
+test "a failure takes two steps, and a host can look between them" {
+  source = Source { helper: spinning }
+  var stepped = source.run(0)
+  for _ in 0..13 { expect stepped.machine.run(1) == :out_of_steps }
+  expect stepped.machine.location() == Location { segment: helper, offset: 0 }
+  expect stepped.machine.ring() == 2 and stepped.failures() == []
+
+  before = stepped.view()
+  expect stepped.machine.run(0) == :out_of_steps and stepped.failures() == []
+  expect stepped.machine.run(1) == :out_of_steps and stepped.view() == before
+  expect stepped.failures() == ["1 call through g failed: out of steps at helper+0 in ring 2"]
+
+  expect stepped.machine.run(0) == :out_of_steps and stepped.view() == before
+  expect stepped.machine.run(1) == :out_of_steps and stepped.machine.ring() == 3
+  expect stepped.machine.location() == Location { segment: app, offset: 24 }
+  expect stepped.machine.run(1) == :halted(3)
+  expect source.run(16).outcome == :halted(3) and source.run(16).machine == stepped.machine
+  expect source.run(15).outcome == :out_of_steps
+}
+
+const slow_kernel = """
+    mov r2, 1000
+  again:
+    sub r2, r2, 1
+    bne r2, zero, again
+    addr a0, state
+    store64 r1, [a0]
+    ret
+  """
+
+test "a more trusted ring takes nothing from a budget, and isn't cut short" {
+  source = Source { helper: "enter k\nret", kernel: slow_kernel, g_ending: "budget 2" }
+  expect source.run().outcome == :halted(0) and source.run().failures() == []
+
+  ran = Source { ..source, g_ending: "budget 1" }.run()
+  expect ran.outcome == :halted(3) and ran.state() == 5
+  expect ran.failures() == ["1 call through g failed: out of steps at helper+8 in ring 2"]
+}
+
+test "nor does it when it has a budget of its own, and uses that up" {
+  ran = Source {
+    helper: "enter k\nmov r1, r15\nret",
+    kernel: spinning,
+    g_ending: "budget 3",
+    k_ending: "callers 2 budget 500",
+  }.run()
+
+  expect ran.outcome == :halted(0) and ran.machine.number(1) == 3
+  expect ran.failures() == ["1 call through k failed: out of steps at kernel+0 in ring 0"]
+}
+
+// The result, r1 and the failures, when g has a budget of 10 and calls h, which hangs.
+fn with_inner_budget(budget: Int) -> (Outcome, Int, List<Text>) {
+  ran = Source {
+    helper: "enter h\nmov r1, r15\nret",
+    more: "gate h() at other callers 2 budget {budget}\ncode other ring 2\n{spinning}",
+  }.run()
+
+  (ran.outcome, ran.machine.number(1), ran.failures())
+}
+
+test "a step is taken from every budget that covers it, and the oldest that's used up fails" {
+  inner = "1 call through h failed: out of steps at other+0 in ring 2"
+  expect with_inner_budget(7) == (:halted(0), 3, [inner])
+  expect with_inner_budget(8)
+    == (:halted(3), 5, ["1 call through g failed: out of steps at helper+16 in ring 2", inner])
+  expect with_inner_budget(each(9, 10, 0xffff_ffff))
+    == (:halted(3), 5, ["1 call through g failed: out of steps at other+0 in ring 2"])
+}
+
+test "each call has the gate's whole budget" {
+  ran = Source {
+    app: "push r1\nenter g\npush r1\nenter g\nhalt r15",
+    helper: "mov r1, 6\nret",
+    g_ending: "budget {each(2, 0xffff_ffff)}",
+  }.run()
+
+  expect ran.outcome == :halted(0) and ran.failures() == []
+}
+
 test "a million failures use up no depth and no stack" {
   ran = Source {
     helper: "div r1, r1, 0",
