@@ -285,7 +285,8 @@ fn Machine.drop_failed_call(edit self, failing: Failing) {
 }
 
 // Runs up to and including the next gate call or its return. Returns none if the run goes on.
-fn Machine.run_segment(edit self, edit steps_left: Size) -> Outcome? fails Reason {
+// This and `leave` are inline because calling them made a trip through a gate a tenth slower.
+inline fn Machine.run_segment(edit self, edit steps_left: Size) -> Outcome? fails Reason {
   // Less trusted code enters an inner ring only at the entry of the gate that its `enter` names,
   // and only if that's open to it.
   claim if @ring() < (old self).ring() {
@@ -549,7 +550,7 @@ spec fn Machine.has_resumed(self, caller: Caller) -> Bool {
     and @core.pointers[stack_register] == caller.stack
 }
 
-fn Machine.leave(edit self) fails Reason {
+inline fn Machine.leave(edit self) fails Reason {
   proved require @is_back_at_gate()
   claim if (old @callers).is_empty() { fails :nothing_to_return_to } else { succeeds }
   claim if fails { self == old self }
