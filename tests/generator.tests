@@ -105,6 +105,18 @@ fn random_layout(edit rng: Rng) -> Program {
   Program { segments, gates, start, max_call_depth: rng.between(2, 9) }
 }
 
+// Most gates get a budget. The small ones often run out together, and the largest never does.
+fn add_budgets(edit rng: Rng, edit program: Program) {
+  for edit gate in program.gates {
+    if rng.chance(0.25) { continue }
+    gate.budget = if rng.chance(0.1) {
+      u32.max_value()
+    } else {
+      u32(rng.below(pick(edit rng, [8, 40])))
+    }
+  }
+}
+
 fn encode(opcode: u8, fields: [u8; 3], constant: Int) -> List<u8> {
   concat([[opcode], fields, u32.wrap(constant).le_bytes()])
 }
@@ -175,16 +187,17 @@ fn random_visit(edit rng: Rng, used: [u16]) -> List<List<u8>> {
 
 // Purely random code would fault at once. So this writes each instruction as the model reaches it,
 // and nearly always draws again if it would end the run or lead back to code that's written.
-pub fn random_program(seed: u64) -> Program {
+pub fn random_program(seed: u64, has_budgets: Bool) -> Program {
   var rng = random.new(seed)
   var program = random_layout(edit rng)
+  if has_budgets { add_budgets(edit rng, edit program) }
   used = numbers_of(program.segments, _ => true)
 
   // `planned` is the rest of a gate call or a visit, last instruction first.
   var model = Model(program), planned = List<List<u8>>()
   for _ in 0..max_steps {
     Location { segment, offset } = model.at
-    if not is_at_blank(model) {
+    if not is_at_blank(model) or model.failed is not none {
       if model.step() is :out_of_steps { continue } else { break }
     }
 
@@ -205,6 +218,7 @@ pub fn random_program(seed: u64) -> Program {
       outcome = trial.step()
       if outcome is :out_of_steps and (is_at_blank(trial) or instruction[0] >= 0x51) { break }
       planned.clear()
+      if trial.failed is not none and rng.chance(0.1) { break }
       is_rare = outcome is :faulted(fault) and fault.reason is :argument_refused(_, _, _)
       if rng.chance(if is_rare { 0.4 } else { 0.015 }) { break }
     }

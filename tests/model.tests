@@ -1,9 +1,15 @@
 // A plain version of the processor. It decodes each instruction as it reaches it, consults the
 // program's segments on each access, and shares no code with the real one. It makes no effort to
 // check before it changes things, since `step` throws a faulting instruction's work away.
-import rings { Access, Address, Fault, Location, Mode, Outcome, Program, Reason, Refusal, Ring }
+import rings {
+  Access, Address, Cause, Failure, Failures, Fault, Location, Mode, Outcome, Program, Reason,
+  Refusal, Ring,
+}
 
-data Return { to: Location, caller_stack: Address? }
+pub data Return { to: Location, caller_stack: Address?, contained: Contained? = none }
+
+// Each contained call counts down its own budget, and has its caller's registers.
+pub data Contained { gate: u32, budget: Int, numbers: [Int; 17], addresses: [Address; 9] }
 
 pub data Model {
   program: Program,
@@ -14,6 +20,10 @@ pub data Model {
   addresses: [Address; 9],
   at: Location,
   returns: List<Return> = [],
+  // Every failure so far.
+  log: List<Failure> = [],
+  // Where in `returns` the last one's call is, until that's dropped.
+  failed: Int? = none,
 }
 
 const sp = 8
@@ -38,14 +48,69 @@ fn empty_stack(program: Program, ring: Ring) -> Address {
 pub fn Model.ring(self) -> Ring { @program.segments[@at.segment].ring }
 
 pub fn Model.step(edit self) -> Outcome {
+  if @failed is some(position) { return @drop_call(position) }
+  covering = @covering()
+  if covering.first_where(i => @call(i).budget == 0) is some(oldest) {
+    return @fail_call(oldest, :out_of_steps)
+  }
+
   var next = copy self
+  for i in covering {
+    next.returns[i].contained = Contained { ..@call(i), budget: @call(i).budget - 1 }
+  }
+
   halted = next.execute() catch reason {
+    if covering.last() is some(newest) { return @fail_call(newest, :faulted(reason)) }
     return :faulted(Fault { reason, ring: @ring(), location: @at })
   }
 
-  if halted is some(number) { return :halted(number) }
+  if halted is some(number) {
+    if covering.last() is some(newest) { return @fail_call(newest, :halted(number)) }
+    return :halted(number)
+  }
+
   self = next
   :out_of_steps
+}
+
+// Where in `returns` the calls are that cover the next instruction, oldest first.
+pub fn Model.covering(self) -> List<Int> {
+  List.filled_by(@returns.size, i => i).filter(i => {
+    call = @returns[i].contained else return false
+    @program.segments[@program.gates[call.gate].entry.segment].ring == @ring()
+  })
+}
+
+pub fn Model.call(self, position: Int) -> Contained {
+  @returns[position].contained else panic("this call isn't contained")
+}
+
+fn Model.fail_call(edit self, position: Int, cause: Cause) -> Outcome {
+  @log.push(Failure { gate: @call(position).gate, cause, ring: @ring(), location: @at })
+  @failed = position
+  :out_of_steps
+}
+
+fn Model.drop_call(edit self, position: Int) -> Outcome {
+  (back, call) = (@returns[position], @call(position))
+  @at = back.to
+  @addresses[sp] = back.caller_stack else panic("a gate call has its caller's stack")
+  for i in 0..sp { @addresses[i] = call.addresses[i] }
+  for i in 0..15 { @numbers[i] = call.numbers[i] }
+  @numbers[15] = match @log[@log.size - 1].cause {
+    :faulted(_) => 1
+    :halted(_) => 2
+    :out_of_steps => 3
+  }
+
+  @returns.truncate(position)
+  @failed = none
+  :out_of_steps
+}
+
+pub fn Model.failures(self, gate: Int) -> Failures {
+  own = @log.filter(failure => failure.gate == gate)
+  Failures { count: own.size, latest: own.last() }
 }
 
 // How many values the fields a, b and c can have, and what the constant has to be a multiple of.
@@ -253,7 +318,14 @@ fn Model.enter(edit self, number: u32) fails Reason {
     if @refusal(access) is some(refusal) { fail :argument_refused(i, refusal, access) }
   }
 
-  @returns.push(Return { to: @at, caller_stack: @addresses[sp] })
+  contained = gate.budget.map(budget => Contained {
+    gate: number,
+    budget,
+    numbers: @numbers,
+    addresses: @addresses,
+  })
+
+  @returns.push(Return { to: @at, caller_stack: @addresses[sp], contained })
   if ring != @ring() { @addresses[sp] = empty_stack(@program, ring) }
   @at = gate.entry
   for argument in arguments {
@@ -271,5 +343,6 @@ fn Model.go_back(edit self) fails Reason {
   back = @returns.pop() else fail :nothing_to_return_to
   @at = back.to
   if back.caller_stack is some(stack) { @addresses[sp] = stack }
+  if back.contained is not none { @numbers[15] = 0 }
   for i in 0..sp { @addresses[i].trust = max(@addresses[i].trust, @ring()) }
 }

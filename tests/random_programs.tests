@@ -1,5 +1,5 @@
 // Runs random programs on the processor and on the model, and compares them after every step.
-import rings { Machine, Outcome, Program }
+import rings { Failure, Fault, Machine, Outcome, Program }
 import ./generator { max_steps, random_program }
 import ./model { Model }
 
@@ -8,6 +8,7 @@ fn agree(machine: Machine, model: Model) -> Bool {
     and machine.ring() == model.ring()
     and (every i in 0..17 { machine.number(u8(i)) == model.numbers[i] })
     and (every i in 0..9 { machine.address(u8(i)) == model.addresses[i] })
+    and (every i in 0..model.program.gates.size { machine.failures(i) == model.failures(i) })
     and every i, bytes in model.bytes { machine.bytes(i) == bytes[..] }
 }
 
@@ -21,6 +22,9 @@ type Seen {
   // The kinds of segment that a ring read only because of their `readers`.
   kinds_read_by_guests: Set<Text> = Set(),
   has_loaded_high_address: Bool = false,
+  // Why contained calls failed, and what was unusual about those failures.
+  causes: Set<Text> = Set(),
+  hard_failures: Set<Text> = Set(),
 }
 
 // Notes what the model did in a step that began in `ring`, and ran `instruction` without a fault.
@@ -37,6 +41,32 @@ fn Seen.add_step(edit self, ring: u8, instruction: [u8], model: Model) {
     0x52 if model.ring() < ring =>
       @copied_counts.add(model.program.gates[instruction.load_le32(4)].parameters.size)
     else => {}
+  }
+}
+
+// Notes the failure that the model has just recorded, of the call at this position.
+fn Seen.add_failure(edit self, position: Int, model: Model) {
+  Failure { cause, ring, location, .. } = model.log[model.log.size - 1]
+  @causes.add(match cause {
+    :faulted(reason) => name_of(:faulted(Fault { reason, ring, location }))
+    :halted(_) => "halted"
+    :out_of_steps => "out_of_steps"
+  })
+
+  (covering, under) = (model.covering(), model.returns[position + 1..])
+  if covering[0] < position { @hard_failures.add("under another call") }
+  if covering.count(i => model.call(i).budget == 0) > 1 { @hard_failures.add("in a tie") }
+  if under.any(call => call.caller_stack is none) { @hard_failures.add("over a plain call") }
+  if under.any(call => call.caller_stack is not none and call.contained is none) {
+    @hard_failures.add("over a gate call")
+  }
+
+  if under.any(call => call.contained is some(inner) and inner.budget > 0) {
+    @hard_failures.add("over a call with steps left")
+  }
+
+  if model.returns.count(call => call.contained is not none) > covering.size {
+    @hard_failures.add("under an outer ring's call")
   }
 }
 
@@ -60,13 +90,17 @@ fn compare_runs(program: Program, edit seen: Seen) {
   var machine = Machine(program), model = Model(program), outcome = Outcome.out_of_steps
   expect agree(machine, model)
   for _ in 0..max_steps {
-    (ring, at) = (model.ring(), model.at)
+    (ring, at, was_failing) = (model.ring(), model.at, model.failed is not none)
     outcome = machine.run(1)
     expected = model.step()
     expect outcome == expected
     expect agree(machine, model)
     if outcome is not :out_of_steps { break }
-    seen.add_step(ring, model.bytes[at.segment][at.offset..at.offset + 8], model)
+    if model.failed is some(position) {
+      seen.add_failure(position, model)
+    } else if not was_failing {
+      seen.add_step(ring, model.bytes[at.segment][at.offset..at.offset + 8], model)
+    }
   }
 
   var unpaused = Machine(program)
@@ -77,13 +111,27 @@ fn compare_runs(program: Program, edit seen: Seen) {
 
 test "the processor agrees with the model" (seed: u64) {
   var seen = Seen {}
-  compare_runs(random_program(seed), edit seen)
+  compare_runs(random_program(seed, has_budgets: each(false, true)), edit seen)
+}
+
+test "a run with budgets leaves the same machine however it's split up" (seed: u64, runs: [u8; 9]) {
+  program = random_program(seed, has_budgets: true)
+  var machine = Machine(program), total = 0
+  for steps in runs.map(byte => 1 + Int(byte) % 32) {
+    total += steps
+    var unpaused = Machine(program)
+    expect machine.run(steps) == unpaused.run(total)
+    expect machine == unpaused
+  }
 }
 
 test "they agree on programs that reach every ending, and cross between every two rings" {
   set_time_limit(120s)
   var seen = Seen {}
-  for seed in 0..5000 { compare_runs(random_program(u64(seed)), edit seen) }
+  for seed in 0..5000 {
+    compare_runs(random_program(u64(seed), has_budgets: false), edit seen)
+  }
+
   expect seen.crossings.size == 12
 
   // A halt, no more steps, 15 plain reasons, 5 refusals of an access and 3 of an argument.
@@ -92,4 +140,16 @@ test "they agree on programs that reach every ending, and cross between every tw
   expect seen.refused_positions == Set.of([0, 1, 2, 3, 4, 5, 6])
   expect seen.kinds_read_by_guests.size == 4
   expect seen.has_loaded_high_address
+}
+
+test "they agree on programs whose contained calls fail in every way" {
+  set_time_limit(120s)
+  var seen = Seen {}
+  for seed in 0..3000 {
+    compare_runs(random_program(u64(seed), has_budgets: true), edit seen)
+  }
+
+  // That's each way that a run can end, apart from `nothing_to_return_to`.
+  expect seen.causes.size == 24
+  expect seen.hard_failures.size == 6
 }

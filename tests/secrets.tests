@@ -21,6 +21,7 @@ fn look_alike(a: Machine, b: Machine, program: Program, ring: Ring) -> Bool {
   a.location() == b.location()
     and (every i in 0..17 { a.number(u8(i)) == b.number(u8(i)) })
     and (every i in 0..9 { a.address(u8(i)) == b.address(u8(i)) })
+    and (every i in 0..program.gates.size { a.failures(i) == b.failures(i) })
     and every i, segment in program.segments {
       is_hidden(segment, ring) or a.bytes(i) == b.bytes(i)
     }
@@ -28,8 +29,8 @@ fn look_alike(a: Machine, b: Machine, program: Program, ring: Ring) -> Bool {
 
 // Steps both until a more trusted ring is reached. Returns whether they ended by trying to read a
 // segment that they have too little trust for.
-fn compare_twins(seed: u64, ring: Ring) -> Bool {
-  program = random_program(seed)
+fn compare_twins(seed: u64, ring: Ring, has_budgets: Bool) -> Bool {
+  program = random_program(seed, has_budgets)
   var machine = Machine(program), twin = Machine(with_other_secrets(program, ring, seed))
   for _ in 0..max_steps {
     if machine.ring() < ring { break }
@@ -46,7 +47,7 @@ fn compare_twins(seed: u64, ring: Ring) -> Bool {
 }
 
 test "a ring can't tell what's in the segments that it may not read" (seed: u64, ring: Ring) {
-  _ = compare_twins(seed, ring)
+  _ = compare_twins(seed, ring, has_budgets: each(false, true))
 }
 
 test "that holds in programs that try to read them" {
@@ -54,7 +55,7 @@ test "that holds in programs that try to read them" {
   ring: Ring = each(1, 2, 3)
   var attempts = 0
   for seed in 0..1000 {
-    if compare_twins(u64(seed), ring) { attempts += 1 }
+    if compare_twins(u64(seed), ring, has_budgets: false) { attempts += 1 }
   }
 
   expect attempts >= 10
