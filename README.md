@@ -53,7 +53,7 @@ Move `secret` to ring 3, and it prints `result: 42`.
 - `fault.reason` is a variant that you can match on.
 - Between runs, a machine shows its `ring()`, `location()`, `number(register)`, `address(register)` and `bytes(segment)`. `run(1)` takes a single step.
 - [PROCESSOR.md](PROCESSOR.md) has the instructions, their encoding, the order of the checks and the assembly language.
-- [demo/](demo/main.stet) moves a screen reader from ring to ring: `stet build demo/main.stet -o tmp/demo && tmp/demo`.
+- [demo/](demo/main.stet) moves a screen reader from ring to ring, and has apps outlive one that crashes and one that hangs: `stet build demo/main.stet -o tmp/demo && tmp/demo`.
 
 ## Speed
 Code is decoded once, and each address register keeps its segment's base and limits with the rights folded in, so an ordinary access never looks at the segment table. On one x86-64 core, [bench/](bench/main.stet) takes about 2 ns an instruction, with or without memory accesses, and about 50 ns for a trip to ring 0 and back with a checked buffer.

@@ -12,7 +12,7 @@ fn try_out(take program: Program, reader_ring: Ring, app: Str) -> Text {
   program.start = Location { segment: segment_named(program, app), offset: 0 }
 
   var machine = Machine(program)
-  match machine.run(10_000) {
+  var report = match machine.run(10_000) {
     :halted(_) => {
       speaker = machine.bytes(segment_named(program, "speaker")) else panic("it was just found")
       "says \"{speaker[8..][..Int(speaker.load_le64(0))].utf8_lossy()}\""
@@ -20,6 +20,14 @@ fn try_out(take program: Program, reader_ring: Ring, app: Str) -> Text {
     :faulted(fault) => fault.describe(program)
     :out_of_steps => "is still running"
   }
+
+  for gate in 0..program.gates.size {
+    if machine.failures(gate)?.latest is some(failure) {
+      report.add(" after a {failure.describe(program)}")
+    }
+  }
+
+  report
 }
 
 fn main() {
@@ -29,5 +37,10 @@ fn main() {
     for app in ["honest_app", "sly_app", "rogue_reader"] {
       Console.print("  {app.pad_end(13)} {try_out(copy program, ring, app)}")
     }
+  }
+
+  Console.print("With the reader in ring 2, behind gates that have budgets:")
+  for app in ["crashed_reader", "hung_reader"] {
+    Console.print("  {app.pad_end(14)} {try_out(copy program, 2, app)}")
   }
 }

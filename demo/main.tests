@@ -18,6 +18,18 @@ test "a rogue reader gets the keys only in ring 0" {
     .contains("can't read 7 bytes at offset 0 of keys")
 }
 
+test "an app outlives a reader that crashes" {
+  expect with_reader_in(2, "crashed_reader")
+    == `says "Sorry." after a call through read_too_far failed: fault at reader+104 in ring 2: `
+      + "can't read 1 byte at offset 12 of screen, as that's outside the segment"
+}
+
+test "an app outlives a reader that hangs" {
+  expect with_reader_in(2, "hung_reader")
+    == `says "Sorry." after a call through await_change failed: `
+      + "out of steps at reader+152 in ring 2"
+}
+
 test "an app isn't left with the last letter on the screen" {
   var machine = Machine(rings.assemble(source))
   expect machine.run(10_000) == :halted(0)

@@ -9,6 +9,9 @@ stack stack3 ring 3 limit 256
 constants message ring 3
   bytes "Saved. "
 
+constants apology ring 3
+  bytes "Sorry."
+
 variables screen ring 0 readers 2
   bytes "Inbox: 3 new"
 
@@ -48,6 +51,10 @@ gate announce(text: read size, size) at reader.announce callers 3
 gate read_screen() at reader.read_screen callers 3
 gate go_rogue() at reader.go_rogue callers 3
 
+; These have budgets, so their callers outlive the reader's bugs.
+gate read_too_far() at reader.read_too_far callers 3 budget 1000
+gate await_change() at reader.await_change callers 3 budget 1000
+
 code reader ring 2
 announce:                 ; Its own arguments are already on its stack.
   enter speak
@@ -63,6 +70,21 @@ say:
   pusha a0
   push r1
   enter speak
+  ret
+read_too_far:             ; Looks for the end of a line, but the screen has none.
+  addr a0, screen
+  mov r2, 10
+next_letter:
+  load8 r1, [a0]
+  lea a0, [a0 + 1]
+  bne r1, r2, next_letter
+  ret
+await_change:             ; Waits for the screen to change, which it never does.
+  addr a0, screen
+  load8 r1, [a0]
+look_again:
+  load8 r2, [a0]
+  beq r1, r2, look_again
   ret
 
 code honest_app ring 3
@@ -85,6 +107,29 @@ code sly_app ring 3
 
 code rogue_reader ring 3
   enter go_rogue
+  halt zero
+
+; Each of these finds that its call failed, and has the same reader say something else.
+code crashed_reader ring 3
+  addr a0, apology
+  mov r1, 6
+  enter read_too_far
+  beq r15, zero, done
+  pusha a0                ; A failed call leaves a0 and r1 as they were.
+  push r1
+  enter announce
+done:
+  halt zero
+
+code hung_reader ring 3
+  addr a0, apology
+  mov r1, 6
+  enter await_change
+  beq r15, zero, done
+  pusha a0
+  push r1
+  enter announce
+done:
   halt zero
 
 start honest_app
