@@ -6,7 +6,7 @@ const steps = 300_000_000
 
 fn main() {
   var program = rings.assemble(source)
-  for name in ["arithmetic", "memory", "recursion", "gates"] {
+  for name in ["arithmetic", "memory", "recursion", "gates", "contained"] {
     segment = program.find_segment(name) else panic("each workload is a segment")
     program.start = Location { segment: u16(segment), offset: 0 }
     var machine = Machine(program)

@@ -59,4 +59,16 @@ again:
   enter first_byte
   jump again
 
+gate contained_first_byte(text: read size, size) at kernel callers 3 budget 10
+
+; The same trip, as a contained call.
+code contained ring 3
+  addr a0, table
+  mov r1, 100
+again:
+  pusha a0
+  push r1
+  enter contained_first_byte
+  jump again
+
 start arithmetic
