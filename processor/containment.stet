@@ -1,6 +1,7 @@
 // Keeps track of the contained calls that are under way, and their budgets. Nothing here looks
 // through them, so it takes no longer when there are many.
 
+import arrays
 import ./core { Core }
 import ./instruction { stack_register, zero_register }
 import ./program { Ring }
@@ -18,9 +19,9 @@ pub data Contained {
   // The position of the call whose budget will run out first, among this one and the older ones
   // that cover its ring. In a tie, that's the oldest.
   tightest: Size,
-  // The caller's registers at the `enter`.
+  // The caller's registers at the `enter`, apart from sp, which every gate call keeps for itself.
   numbers: [Int; zero_register + 1],
-  pointers: [Pointer; stack_register + 1],
+  pointers: [Pointer; stack_register],
 }
 
 pub type Containment {
@@ -28,33 +29,116 @@ pub type Containment {
   pub readonly calls: List<Contained> = [],
   // The steps that each ring has taken under its oldest call. Every call that covers the ring has a
   // deadline on this clock, so one addition charges them all.
-  clocks: [u32; 4] = [0; 4],
+  pub readonly clocks: [u32; 4] = [0; 4],
 }
+  claim every j, later in @calls {
+    every i in 0..j {
+      @calls[i].ring >= later.ring and @calls[i].depth < later.depth
+    }
+  }
+
+  // No call has gone over its budget.
+  claim every call in @calls { @clocks[call.ring] <= call.deadline }
+
+  // Each knows which budget will run out first, and that's before the clock is full.
+  claim every j, call in @calls {
+    call.tightest <= j
+      and @calls[call.tightest].ring == call.ring
+      and @calls[call.tightest].deadline <= u32.max_value()
+  }
+  claim every j, call in @calls {
+    every i in 0..=j {
+      if @calls[i].ring == call.ring {
+        @calls[call.tightest].deadline < @calls[i].deadline
+          or (@calls[call.tightest].deadline == @calls[i].deadline and call.tightest <= i)
+      }
+    }
+  }
 
 Containment is Equal
 
 pub fn Containment.new() -> Containment { Containment {} }
 
+// Whether no call covers a ring inside this one, as is always so of the running ring.
+pub spec fn Containment.stops_at(self, ring: Ring) -> Bool {
+  every call in @calls { call.ring >= ring }
+}
+
+pub spec fn Containment.covers(self, ring: Ring) -> Bool {
+  any call in @calls { call.ring == ring }
+}
+
+// What's left of a call's budget, for claims.
+pub spec fn Containment.left_for(self, call: Contained) -> Int {
+  call.deadline - @clocks[call.ring]
+}
+
+// Whether every call that covers a ring has this many steps left.
+pub spec fn Containment.can_pay(self, ring: Ring, steps: Int) -> Bool {
+  every call in @calls { call.ring != ring or steps <= @left_for(call) }
+}
+
 // The position of the newest call that covers the running ring.
 pub fn Containment.newest(self, ring: Ring) -> Size? {
+  proved require @stops_at(ring)
+  claim (result is not none) == @covers(ring)
+  claim if result is some(position) {
+    position == @calls.size - 1 and @calls[position].ring == ring
+  }
+
   if @calls.last() is some(call) and call.ring == ring { @calls.size - 1 } else { none }
 }
 
 // The position of the one whose budget will run out first.
-pub fn Containment.tightest(self, ring: Ring) -> Size? { @calls[try @newest(ring)].tightest }
+pub fn Containment.tightest(self, ring: Ring) -> Size? {
+  proved require @stops_at(ring)
+  claim never panics
+  claim (result is not none) == @covers(ring)
+  claim if result is some(position) {
+    position < @calls.size and @calls[position].ring == ring and every i, call in @calls {
+      if call.ring == ring {
+        @left_for(@calls[position]) < @left_for(call)
+          or (@left_for(@calls[position]) == @left_for(call) and position <= i)
+      }
+    }
+  }
+
+  @calls[try @newest(ring)].tightest
+}
 
 // What's left of the budget of the call at this position.
 pub fn Containment.budget_left(self, position: Size) -> Size {
+  proved require position < @calls.size
+  claim never panics
+  claim result == @left_for(@calls[position])
+
   call = @calls[position]
   call.deadline - @clocks[call.ring]
 }
 
 // Takes steps from the budget of every call that covers the running ring.
 pub fn Containment.charge(edit self, ring: Ring, steps: Size) {
+  proved require @stops_at(ring) and @can_pay(ring, steps)
+  claim never panics
+  claim @calls == old @calls
+  claim every r: Ring {
+    @clocks[r] == (old @clocks)[r] + (if r == ring and @covers(ring) { steps } else { 0 })
+  }
+
+  claim if steps == 0 { self == old self }
+  claim every call in @calls {
+    @left_for(call) == (old self).left_for(call) - (if call.ring == ring { steps } else { 0 })
+  }
+
   if @newest(ring) is not none { @clocks[ring] += u32(steps) }
 }
 
 pub fn Containment.begin(edit self, gate: u32, ring: Ring, budget: u32, depth: Size, core: Core) {
+  proved require @stops_at(ring) and every call in @calls { call.depth < depth }
+  claim never panics
+  claim every call in old @calls { @left_for(call) == (old self).left_for(call) }
+  claim @calls.last() is some(call) and @calls == old @calls + [call] and @left_for(call) == budget
+
   var tightest: Size = @calls.size
   if @tightest(ring) is some(older) {
     if @budget_left(older) <= budget { tightest = older }
@@ -69,12 +153,16 @@ pub fn Containment.begin(edit self, gate: u32, ring: Ring, budget: u32, depth: S
     deadline: Int(@clocks[ring]) + budget,
     tightest,
     numbers: core.numbers,
-    pointers: core.pointers,
+    pointers: arrays.filled_by(register => core.pointers[register]),
   })
 }
 
 // Ends the newest gate call, which has this depth. Returns whether it was a contained one.
 pub fn Containment.end(edit self, depth: Size) -> Bool {
+  proved require every call in @calls { call.depth <= depth }
+  claim result == any call in old @calls { call.depth == depth }
+  claim @calls == (old @calls)[..old @calls.size - Int(result)] and @clocks == old @clocks
+
   is_contained = @calls.last() is some(call) and call.depth == depth
   if is_contained { @drop_from(@calls.size - 1) }
   is_contained

@@ -89,6 +89,31 @@ pub type Machine {
     every i in 0..j { @callers[i].returns <= @callers[j].returns }
   }
 
+  // Each contained call is a gate call that's under way, and covers the ring of its gate's entry.
+  claim @failures_by_gate.size == @gates.size
+  claim every call in @contained.calls {
+    call.gate < @gates.size
+      and call.ring == @gates[call.gate].ring
+      and call.ring >= @descriptors[@segment].ring
+      and call.depth < @callers.size
+  }
+  claim every call in @contained.calls {
+    every i in call.depth + 1..@callers.size { @callers[i].ring() <= call.ring }
+  }
+
+  // The addresses that a failure would restore have no more than their caller's rights.
+  claim every call in @contained.calls {
+    every pointer in call.pointers {
+      pointer.matches(@descriptors) and pointer.address.trust >= @callers[call.depth].ring()
+    }
+  }
+
+  // A call fails only while its own ring is running, so it never cuts short a more trusted one.
+  claim if @failing is some(failing) {
+    failing.position < @contained.calls.size
+      and @contained.calls[failing.position].ring == @descriptors[@segment].ring
+  }
+
 Machine is Equal
 
 pub type Outcome = halted(Int) | faulted(Fault) | out_of_steps
@@ -180,6 +205,8 @@ pub fn Machine.run(edit self, max_steps: Size) -> Outcome {
   claim if max_steps == 1 and (old self).next_instruction() is some(:enter(number)) {
     if (old self).may_enter(number) {
       result is :out_of_steps and @location() == @gates[number].entry
+    } else if (old self).is_covered() {
+      result is :out_of_steps and @has_recorded_refusal(old self, number)
     } else {
       result is :faulted(fault)
         and (old self).gate_fault(number) == fault.reason
@@ -213,7 +240,11 @@ pub fn Machine.run(edit self, max_steps: Size) -> Outcome {
     invariant steps_left <= max_steps and (steps_left < max_steps or self == old self)
     invariant if max_steps == 1 and steps_left == 0 {
       if (old self).next_instruction() is some(:enter(number)) {
-        (old self).may_enter(number) and @location() == @gates[number].entry
+        if (old self).may_enter(number) {
+          @location() == @gates[number].entry
+        } else {
+          (old self).is_covered() and @has_recorded_refusal(old self, number)
+        }
       } else {
         @ring() >= (old self).ring()
       }
@@ -233,6 +264,37 @@ pub fn Machine.run(edit self, max_steps: Size) -> Outcome {
 
 // Takes one of a failure's two steps, or runs some of a segment. Returns none if the run goes on.
 fn Machine.run_stage(edit self, edit steps_left: Size) -> Outcome? {
+  claim never panics
+  claim steps_left <= old steps_left and (result is not none or steps_left < old steps_left)
+  claim if old steps_left == 0 { result == :out_of_steps and self == old self }
+
+  // Only `run_segment` goes inward, and it keeps its rules for a gate call and a return.
+  claim if @ring() < (old self).ring() {
+    @has_entered_from(old self) and @holds_only_rights_of((old self).ring())
+  }
+
+  claim if old steps_left == 1 and @ring() < (old self).ring() {
+    (old self).next_instruction() is some(:enter(_))
+  }
+
+  claim if old steps_left > 0 and (old self).next_instruction() is some(:enter(number)) {
+    if (old self).may_enter(number) {
+      result is none and @location() == @gates[number].entry
+    } else if (old self).is_covered() {
+      result is none and @has_recorded_refusal(old self, number)
+    } else {
+      result is some(:faulted(fault))
+        and (old self).gate_fault(number) == fault.reason
+        and fault.ring == @ring()
+        and fault.location == @location()
+        and self == old self
+    }
+  }
+
+  claim if old steps_left > 0 and (old self).returning_to() is some(caller) {
+    result is none and @has_resumed(caller)
+  }
+
   if steps_left == 0 { return :out_of_steps }
   if @failing is some(failing) {
     @drop_failed_call(failing)
@@ -259,6 +321,9 @@ fn Machine.run_stage(edit self, edit steps_left: Size) -> Outcome? {
 }
 
 fn Machine.record_failure(edit self, position: Size, cause: Cause) {
+  proved require position < @contained.calls.size and @contained.calls[position].ring == @ring()
+  claim never panics
+
   gate = @contained.calls[position].gate
   latest = Failure { gate, cause, ring: @ring(), location: @location() }
 
@@ -269,6 +334,9 @@ fn Machine.record_failure(edit self, position: Size, cause: Cause) {
 }
 
 fn Machine.drop_failed_call(edit self, failing: Failing) {
+  proved require @failing == failing
+  claim never panics
+
   Failing { position, status } = failing
   call = @contained.calls[position]
   caller = @callers[call.depth]
@@ -276,7 +344,7 @@ fn Machine.drop_failed_call(edit self, failing: Failing) {
   @core.next = caller.next
   @core.numbers = call.numbers
   @core.numbers[status_register] = status
-  @core.pointers = call.pointers
+  @core.pointers[..stack_register].copy_from(call.pointers)
   @core.pointers[stack_register] = caller.stack
   @core.returns.truncate(caller.returns)
   @callers.truncate(call.depth)
@@ -287,17 +355,20 @@ fn Machine.drop_failed_call(edit self, failing: Failing) {
 // Runs up to and including the next gate call or its return. Returns none if the run goes on.
 // This and `leave` are inline because calling them made a trip through a gate a tenth slower.
 inline fn Machine.run_segment(edit self, edit steps_left: Size) -> Outcome? fails Reason {
+  proved require @is_ready()
+  claim never panics
+
+  // It takes a step unless it stops at once, and always leaves one for a halt or a fault.
+  claim steps_left <= old steps_left and @failing is none
+  claim if fails or result is some(:halted(_)) {
+    steps_left > 0 and @ring() == (old self).ring()
+  } else {
+    old steps_left == 0 or steps_left < old steps_left
+  }
+
   // Less trusted code enters an inner ring only at the entry of the gate that its `enter` names,
   // and only if that's open to it.
-  claim if @ring() < (old self).ring() {
-    @callers.last() is some(caller)
-      and @callers == old @callers + [caller]
-      and caller.segment == old @segment
-      and @code[caller.segment][caller.next - 1] is :enter(number)
-      and @gates.get(number) is some(gate)
-      and @location() == gate.entry
-      and (old self).ring() <= gate.callers
-  }
+  claim if @ring() < (old self).ring() { @has_entered_from(old self) }
 
   // A fair gate call is made, and any other is a fault that changes nothing.
   claim if old steps_left > 0 and (old self).next_instruction() is some(:enter(number)) {
@@ -353,12 +424,7 @@ inline fn Machine.run_segment(edit self, edit steps_left: Size) -> Outcome? fail
 // afterward.
 inline fn Machine.run_core(edit self, edit steps_left: Size) -> Exit? fails Reason {
   ring = @ring()
-  allowed = if @contained.tightest(ring) is some(call) {
-    min(steps_left, @contained.budget_left(call))
-  } else {
-    steps_left
-  }
-
+  allowed = @steps_allowed(steps_left)
   context = Context {
     descriptors: @descriptors,
     ring,
@@ -378,6 +444,22 @@ inline fn Machine.run_core(edit self, edit steps_left: Size) -> Exit? fails Reas
   exit
 }
 
+inline fn Machine.steps_allowed(self, steps_left: Size) -> Size {
+  call = @contained.tightest(@ring()) else return steps_left
+  min(steps_left, @contained.budget_left(call))
+}
+
+// Whether it has just made one more gate call, and is at the entry of a gate that was open to it.
+spec fn Machine.has_entered_from(self, before: Machine) -> Bool {
+  @callers.last() is some(caller)
+    and @callers == before.callers + [caller]
+    and caller.segment == before.segment
+    and @code[caller.segment][caller.next - 1] is :enter(number)
+    and @gates.get(number) is some(gate)
+    and @location() == gate.entry
+    and before.ring() <= gate.callers
+}
+
 // Whether no address in a0 to a7, or on the stack, is trusted more than this ring.
 spec fn Machine.holds_only_rights_of(self, ring: Ring) -> Bool {
   stack = @core.pointers[stack_register]
@@ -388,7 +470,43 @@ spec fn Machine.holds_only_rights_of(self, ring: Ring) -> Bool {
     }
 }
 
-spec fn Machine.next_instruction(self) -> Instruction? { @code[@segment].get(@core.next) }
+spec fn Machine.is_covered(self) -> Bool { @contained.covers(@ring()) }
+
+// Whether the next step tries an instruction, as no call has failed or run out of its budget.
+spec fn Machine.is_ready(self) -> Bool { @failing is none and @contained.can_pay(@ring(), 1) }
+
+spec fn Machine.next_instruction(self) -> Instruction? {
+  if @is_ready() { @code[@segment].get(@core.next) } else { none }
+}
+
+// Whether the newest call has failed because a gate call was refused, and nothing else has changed.
+spec fn Machine.has_recorded_refusal(self, before: Machine, number: u32) -> Bool {
+  before.gate_fault(number) is some(reason)
+    and @has_recorded(before, before.contained.calls.size - 1, :faulted(reason))
+}
+
+// Whether the call at this position has been marked and counted as failed, and that's all.
+spec fn Machine.has_recorded(self, before: Machine, position: Int, cause: Cause) -> Bool {
+  call = before.contained.calls.get(position) else return false
+  failure = Failure { gate: call.gate, cause, ring: before.ring(), location: before.location() }
+  @segment == before.segment
+    and @core == before.core
+    and @callers == before.callers
+    and @contained == before.contained
+    and @failing is some(failing)
+    and failing.position == position
+    and failing.status
+      == (if cause is :faulted(_) { 1 } else if cause is :halted(_) { 2 } else { 3 })
+    and @failures_by_gate.size == before.failures_by_gate.size
+    and every gate, now in @failures_by_gate {
+      earlier = before.failures_by_gate[gate]
+      if gate == call.gate {
+        now.latest == failure and now.count == min(earlier.count + 1, Int.max_value())
+      } else {
+        now == earlier
+      }
+    }
+}
 
 fn Machine.enter(edit self, number: u32) fails Reason {
   proved require @next_instruction() is some(:enter(named)) and named == number
@@ -400,6 +518,8 @@ fn Machine.enter(edit self, number: u32) fails Reason {
 
   // A gate call that fails any check leaves both stacks, the ring and all else unchanged.
   claim if fails { self == old self }
+
+  claim @failing is none and @failures_by_gate == old @failures_by_gate
 
   // It arrives at that gate's entry, with the caller's numbers and plain calls as they were.
   claim if succeeds { @location() == @gates[number].entry }
@@ -472,7 +592,8 @@ fn Machine.enter(edit self, number: u32) fails Reason {
   }
 
   gate = @gates.get(number) else fail :no_such_gate(number)
-  gate.check_caller(number, @ring())
+  ring = @ring()
+  gate.check_caller(number, ring)
   if @callers.size + @core.returns.size >= @max_call_depth { fail :calls_too_deep }
 
   count = gate.parameters.size
@@ -482,7 +603,7 @@ fn Machine.enter(edit self, number: u32) fails Reason {
 
   // No call goes outward, so an inner ring has no calls under way and its stack is free. Within a
   // ring, the arguments are already where the entry expects them.
-  if gate.ring < @ring() {
+  if gate.ring < ring {
     var inner_stack = gate.empty_stack
     inner_stack.move_to(inner_stack.top_after_pushing(count) else fail :stack_overflow(gate.ring))
     @core.memory.copy_words(stack, inner_stack, count)
@@ -490,7 +611,7 @@ fn Machine.enter(edit self, number: u32) fails Reason {
   }
 
   // The `enter` is charged to the calls that cover it, which don't include the one that it makes.
-  @contained.charge(@ring(), 1)
+  @contained.charge(ring, 1)
   if gate.budget is some(budget) {
     @contained.begin(number, gate.ring, budget, @callers.size, @core)
   }
@@ -551,7 +672,9 @@ spec fn Machine.has_resumed(self, caller: Caller) -> Bool {
 }
 
 inline fn Machine.leave(edit self) fails Reason {
-  proved require @is_back_at_gate()
+  proved require @is_ready() and @is_back_at_gate()
+  claim never panics
+  claim @failing is none and @failures_by_gate == old @failures_by_gate
   claim if (old @callers).is_empty() { fails :nothing_to_return_to } else { succeeds }
   claim if fails { self == old self }
 
@@ -568,11 +691,25 @@ inline fn Machine.leave(edit self) fails Reason {
     pointer.address.trust >= (old @core.pointers)[register].address.trust
   }
 
-  // It changes nothing else about an address in a0 to a7, and no number.
+  // The `ret` is charged to the calls that cover it, and only the one that it ends is forgotten.
+  spec is_contained = any call in old @contained.calls { call.depth == old @callers.size - 1 }
+
+  claim @contained.calls == (old @contained.calls)[..old @contained.calls.size - Int(is_contained)]
+  claim every ring: Ring {
+    @contained.clocks[ring]
+      == (old @contained.clocks)[ring] + Int(ring == (old self).ring() and (old self).is_covered())
+  }
+
+  // It changes nothing else about an address in a0 to a7, and no number but a contained call's
+  // status.
   claim if succeeds {
-    @core.numbers == old @core.numbers and every register in 0..stack_register {
+    every register in 0..stack_register {
       @address(u8(register)) == (old self).address(u8(register)).held_by(@ring())
     }
+  }
+
+  claim every register, number in @core.numbers {
+    number == if is_contained and register == 15 { 0 } else { (old @core.numbers)[register] }
   }
 
   caller = @callers.pop() else fail :nothing_to_return_to
