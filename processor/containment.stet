@@ -78,6 +78,13 @@ pub spec fn Containment.can_pay(self, ring: Ring, steps: Int) -> Bool {
   every call in @calls { call.ring != ring or steps <= @left_for(call) }
 }
 
+pub spec fn Containment.is_oldest_used_up(self, position: Int, ring: Ring) -> Bool {
+  @calls.get(position) is some(call)
+    and call.ring == ring
+    and @left_for(call) == 0
+    and every older in @calls[..position] { older.ring != ring or @left_for(older) > 0 }
+}
+
 // The position of the newest call that covers the running ring.
 pub fn Containment.newest(self, ring: Ring) -> Size? {
   proved require @stops_at(ring)

@@ -122,10 +122,14 @@ pub fn Machine.new(program: Program) -> Machine fails BadProgram {
   claim succeeds == program.is_valid()
   claim never panics
 
-  // It begins at the program's start, with that ring's stack empty and no calls under way.
+  // It begins at the program's start, with that ring's stack empty, no calls under way and none
+  // failed.
   claim if succeeds {
     result.location() == program.start
       and result.callers.is_empty()
+      and (every failures in result.failures_by_gate {
+        failures == Failures { count: 0, latest: none }
+      })
       and result.core.returns.is_empty()
       and result.core.pointers[stack_register].is_empty_stack(result.descriptors)
   }
@@ -200,6 +204,9 @@ spec fn is_code_of(code: [Instruction], entry: Descriptor, memory: Memory) -> Bo
 pub fn Machine.run(edit self, max_steps: Size) -> Outcome {
   claim terminates
   claim never panics
+
+  // Covered code never ends the run.
+  claim if result is not :out_of_steps { not @is_covered() }
 
   // The rules for a gate call, as a host sees them when it takes one step at a time.
   claim if max_steps == 1 and (old self).next_instruction() is some(:enter(number)) {
@@ -295,6 +302,51 @@ fn Machine.run_stage(edit self, edit steps_left: Size) -> Outcome? {
     result is none and @has_resumed(caller)
   }
 
+  // Covered code never ends the run.
+  claim if old steps_left > 0 and result is not none {
+    not (old self).is_covered() and not @is_covered()
+  }
+
+  claim if old steps_left > 0 { result != :out_of_steps }
+
+  // Nor does it outlast a budget. Each instruction is charged to every call that covers it and to
+  // no other, and a failure's two steps are free.
+  claim if old steps_left > 0 {
+    is_failure = old @failing is not none or @failing is not none
+    @has_charged(old self, old steps_left - steps_left - Int(is_failure))
+  }
+
+  // A call through a gate that has a budget is contained, and no other is.
+  claim @tracks_new_call(old self)
+
+  // The oldest call whose budget is used up fails, before the instruction is tried.
+  claim if old steps_left > 0 and old @failing is none and not (old self).is_ready() {
+    @failing is some(failing)
+      and (old @contained).is_oldest_used_up(failing.position, @ring())
+      and @has_recorded(old self, failing.position, :out_of_steps)
+      and steps_left == old steps_left - 1
+  }
+
+  // Otherwise it adds nothing to `run_segment`, but that a fault or a halt fails the newest call.
+  claim if old steps_left > 0 and (old self).is_ready() {
+    (old self).after_segment(old steps_left) is some(stage) and match stage.outcome {
+      some(:faulted(fault)) if @is_covered() =>
+        @has_recorded(stage.machine, @contained.calls.size - 1, :faulted(fault.reason))
+      some(:halted(number)) if @is_covered() =>
+        @has_recorded(stage.machine, @contained.calls.size - 1, :halted(number))
+      else => self == stage.machine
+        and steps_left == stage.steps_left
+        and result == (if stage.outcome is some(:out_of_steps) { none } else { stage.outcome })
+        and @failing is none
+        and @failures_by_gate == old @failures_by_gate
+    }
+  }
+
+  // The step after that always drops the call.
+  claim if old steps_left > 0 and old @failing is some(failing) {
+    @has_dropped(old self, failing) and steps_left == old steps_left - 1
+  }
+
   if steps_left == 0 { return :out_of_steps }
   if @failing is some(failing) {
     @drop_failed_call(failing)
@@ -336,6 +388,7 @@ fn Machine.record_failure(edit self, position: Size, cause: Cause) {
 fn Machine.drop_failed_call(edit self, failing: Failing) {
   proved require @failing == failing
   claim never panics
+  claim @has_dropped(old self, failing)
 
   Failing { position, status } = failing
   call = @contained.calls[position]
@@ -357,6 +410,10 @@ fn Machine.drop_failed_call(edit self, failing: Failing) {
 inline fn Machine.run_segment(edit self, edit steps_left: Size) -> Outcome? fails Reason {
   proved require @is_ready()
   claim never panics
+
+  // Each instruction is charged to every call that covers it, and to no other.
+  claim @has_charged(old self, old steps_left - steps_left)
+  claim @tracks_new_call(old self) and @failures_by_gate == old @failures_by_gate
 
   // It takes a step unless it stops at once, and always leaves one for a halt or a fault.
   claim steps_left <= old steps_left and @failing is none
@@ -479,6 +536,56 @@ spec fn Machine.next_instruction(self) -> Instruction? {
   if @is_ready() { @code[@segment].get(@core.next) } else { none }
 }
 
+// Whether every call that covered these steps could pay for them. Those that are still under way
+// have done so, and nothing else about any of them has changed.
+spec fn Machine.has_charged(self, before: Machine, steps: Int) -> Bool {
+  before.contained.can_pay(before.ring(), steps) and every i, call in before.contained.calls {
+    if call.depth < @callers.size {
+      cost = if call.ring == before.ring() { steps } else { 0 }
+      @contained.calls.get(i) == call
+        and @contained.left_for(call) == before.contained.left_for(call) - cost
+    }
+  }
+}
+
+// Whether a gate call that has just been made is contained exactly if its gate has a budget, with
+// all of that budget and the caller's registers. No contained call may come from anywhere else.
+spec fn Machine.tracks_new_call(self, before: Machine) -> Bool {
+  count = before.contained.calls.size
+  if @callers.size <= before.callers.size { return @contained.calls.size <= count }
+  caller = @callers.last() else return false
+  some(:enter(number)) = @code[caller.segment].get(caller.next - 1) else return false
+  gate = @gates.get(number) else return false
+  budget = gate.budget else return @contained.calls.size == count
+  @contained.calls.size == count + 1
+    and @contained.calls.last() is some(call)
+    and call.gate == number
+    and call.depth == @callers.size - 1
+    and @contained.left_for(call) == budget
+    and call.numbers == @core.numbers
+    and every register in 0..stack_register { call.pointers[register] == @core.pointers[register] }
+}
+
+// Whether a failed call is gone, with all that were made under it, and its caller has just what it
+// had at the `enter` and the status.
+spec fn Machine.has_dropped(self, before: Machine, failing: Failing) -> Bool {
+  call = before.contained.calls.get(failing.position) else return false
+  caller = before.callers.get(call.depth) else return false
+  @has_resumed(caller)
+    and (every register, number in @core.numbers {
+      number == if register == 15 { failing.status } else { call.numbers[register] }
+    })
+    and (every register in 0..stack_register {
+      @core.pointers[register] == call.pointers[register]
+    })
+    and @core.memory == before.core.memory
+    and @core.returns == before.core.returns[..caller.returns]
+    and @callers == before.callers[..call.depth]
+    and @contained.calls == before.contained.calls[..failing.position]
+    and @failures_by_gate == before.failures_by_gate
+    and @failing is none
+}
+
 // Whether the newest call has failed because a gate call was refused, and nothing else has changed.
 spec fn Machine.has_recorded_refusal(self, before: Machine, number: u32) -> Bool {
   before.gate_fault(number) is some(reason)
@@ -519,6 +626,9 @@ fn Machine.enter(edit self, number: u32) fails Reason {
   // A gate call that fails any check leaves both stacks, the ring and all else unchanged.
   claim if fails { self == old self }
 
+  // It's charged to the calls that cover it, and is itself contained if the gate has a budget.
+  claim if succeeds { @has_charged(old self, 1) }
+  claim @tracks_new_call(old self)
   claim @failing is none and @failures_by_gate == old @failures_by_gate
 
   // It arrives at that gate's entry, with the caller's numbers and plain calls as they were.

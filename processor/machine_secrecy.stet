@@ -203,6 +203,15 @@ proof fn entering_keeps_secrets(
     if byte == b.core.memory.bytes[at] { x.memory.bytes[at] == y.memory.bytes[at] }
   }
 
+  // A lemma keeps the rest of the machine out of the search for the next step.
+  if first.machine.ring() != a.ring() {
+    (from, to) = (a.core.pointers[stack_register], x.pointers[stack_register])
+    count = a.gates[number].parameters.size
+    memory.copies_look_alike(
+      a.core.memory, b.core.memory, x.memory, y.memory, from, to, count, a.descriptors, ring,
+    )
+  }
+
   prove every word, tag in a.core.memory.tags {
     if tag == b.core.memory.tags[word] { x.memory.tags[word] == y.memory.tags[word] }
   }
