@@ -234,8 +234,6 @@ pub proof fn copies_look_alike(
   claim every word, tag in x.tags {
     if 0 <= word - to.word() < count { tag == y.tags[word] }
   }
-
-  prove every i in 0..count { a.tags[from.word() + i] == b.tags[from.word() + i] }
 }
 
 pub spec fn Memory.number_in(self, word: Int) -> Int {
