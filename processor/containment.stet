@@ -1,7 +1,6 @@
 // Keeps track of the contained calls that are under way, and their budgets. Nothing here looks
 // through them, so it takes no longer when there are many.
 
-import arrays
 import ./core { Core }
 import ./instruction { stack_register, zero_register }
 import ./program { Ring }
@@ -140,6 +139,7 @@ pub fn Containment.charge(edit self, ring: Ring, steps: Size) {
   if @newest(ring) is not none { @clocks[ring] += u32(steps) }
 }
 
+// Starts a call whose entry is in `ring`, with the registers that its caller has in `core`.
 pub fn Containment.begin(edit self, gate: u32, ring: Ring, budget: u32, depth: Size, core: Core) {
   proved require @stops_at(ring) and every call in @calls { call.depth < depth }
   claim never panics
@@ -153,6 +153,8 @@ pub fn Containment.begin(edit self, gate: u32, ring: Ring, budget: u32, depth: S
     @clocks[ring] = 0
   }
 
+  var pointers = [core.pointers[0]; stack_register]
+  pointers.copy_from(core.pointers[..stack_register])
   @calls.push(Contained {
     gate,
     ring,
@@ -160,7 +162,7 @@ pub fn Containment.begin(edit self, gate: u32, ring: Ring, budget: u32, depth: S
     deadline: Int(@clocks[ring]) + budget,
     tightest,
     numbers: core.numbers,
-    pointers: arrays.filled_by(register => core.pointers[register]),
+    pointers,
   })
 }
 
