@@ -33,4 +33,6 @@ PROCESSOR.md defines the instructions, the checks, contained calls and the assem
 - `max_call_depth` counts plain calls and gate calls together, and is 65,536 unless the program sets it.
 - The assembler doesn't pad code. An instruction that follows part of a word of `bytes` or `zeros` can't be run, and a jump to it is a `bad_instruction`.
 - A gate call is one step, though it takes time for each parameter.
+- A gate's count of failures stops at 2^63 - 1, which would take centuries to reach.
+- Each contained call that's under way takes about 500 bytes for its caller's registers.
 - A machine reserves its segments' limits when it's made, a quarter more for tags, and a decoded copy of its code that's somewhat larger than the code.

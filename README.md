@@ -2,7 +2,7 @@
 
 An invented processor with segments, four privilege rings and call gates, as a Stet package. Use it to try placing a helper, such as a screen reader, between applications (ring 3) and the kernel (ring 0).
 
-A call through a gate switches stacks, copies the arguments, and checks each address among them against the rights of the ring that it first came from. A run ends with a result or an exact fault.
+A call through a gate switches stacks, copies the arguments, and checks each address among them against the rights of the ring that it first came from. A run ends with a result or an exact fault. If a gate has a budget, its caller outlives a helper that crashes, halts or hangs.
 
 ## Using it
 Add the package with `stet add PATH/TO/rings lab/rings`. Here an app tries to have the kernel read a secret for it:
@@ -55,18 +55,41 @@ Move `secret` to ring 3, and it prints `result: 42`.
 - [PROCESSOR.md](PROCESSOR.md) has the instructions, their encoding, the order of the checks and the assembly language.
 - [demo/](demo/main.stet) moves a screen reader from ring to ring, and has apps outlive one that crashes and one that hangs: `stet build demo/main.stet -o tmp/demo && tmp/demo`.
 
+### Outliving a helper
+Give its gate a budget of steps, as in `gate help(n) at helper callers 3 budget 1000`, or set a `Gate`'s `budget`. If the helper then faults, halts or uses up those steps, only the call fails. Its caller goes on with its registers as they were, and finds 1, 2 or 3 in `r15`, where a return leaves 0. [PROCESSOR.md](PROCESSOR.md#contained-calls) has the rules. The host can read each gate's failures:
+
+```stet
+if program.find_gate("help") is some(gate)
+    and machine.failures(gate) is some(failures)
+    and failures.latest is some(failure) {
+  Console.print("{failures.count} so far, and the last {failure.describe(program)}")
+}
+```
+```text
+1 so far, and the last call through help failed: out of steps at helper+0 in ring 2
+```
+A failure has a `ring`, a `location` and a `cause`, which is `:faulted(reason)`, `:halted(result)` or `:out_of_steps`.
+
 ## Speed
-Code is decoded once, and each address register keeps its segment's base and limits with the rights folded in, so an ordinary access never looks at the segment table. On one x86-64 core, [bench/](bench/main.stet) takes about 2 ns an instruction, with or without memory accesses, and about 50 ns for a trip to ring 0 and back with a checked buffer.
+Code is decoded once, and each address register keeps its segment's base and limits with the rights folded in, so an ordinary access never looks at the segment table. On one x86-64 core, [bench/](bench/main.stet) takes about 2 ns an instruction, with or without memory accesses, and about 50 ns for a trip to ring 0 and back with a checked buffer. A budget makes that trip about a third slower, since the caller's registers are saved. A step takes no longer when many calls cover it.
 
 ## What's proved
 These hold for any program and any bytes.
 
 **Gates**
 - The ring becomes more trusted only by an `enter`, which arrives at the entry of the gate that its bytes name.
-- A gate call goes through if it passes every check that PROCESSOR.md lists, and only then. That includes each argument's kind, and each address's rights and length, by the least trusted ring that has held it.
-- A call that's refused reports the first check that failed, and leaves the whole machine unchanged. Any other instruction that faults changes nothing either.
+- Unless a budget runs out before its `enter`, a gate call goes through if it passes every check that PROCESSOR.md lists, and only then. That includes each argument's kind, and each address's rights and length, by the least trusted ring that has held it.
+- A call that's refused reports the first check that failed, and leaves the whole machine unchanged. Any other instruction that faults changes nothing either. In covered code, that step changes only the record of failures.
 - An inward call starts the inner stack with just the arguments, as they were pushed, and writes no other memory. So what earlier calls left in the rest of that stack is still there.
-- A `ret` lands just after the latest `call` or `enter` that hasn't returned, and never goes inward. After a gate call, the caller has its own stack back, without the arguments.
+- A `ret` lands just after the latest `call` or `enter` that's still under way, and never goes inward. After a gate call, the caller has its own stack back, without the arguments.
+
+**Contained calls**
+- A gate call is contained exactly if its gate has a budget. It starts with all of that budget, and covers its entry's ring until it returns or is dropped.
+- Covered code never ends the run.
+- Each step that a run counts, apart from a failure's two, is taken from the budget of every call that covers it, and from no other. None goes over its budget, and a more trusted ring's steps cost it nothing.
+- If a call that covers the next instruction has no budget left, the oldest such call fails. Otherwise only a fault or a halt fails a call, and that's the newest. A call fails only while its entry's ring is running.
+- A failure's first step records it against that call's gate, and changes nothing else. The next step drops the call and all that were made under it. The caller goes on after its `enter`, on its own stack without the arguments, with the status in `r15` and its other registers as they were. Memory doesn't change.
+- A contained call's return sets `r15` to 0, and no other gate call's return changes a number.
 
 **Addresses and memory**
 - An address keeps its segment and offset, and gains no trust, when it's stored, loaded or passed through a gate in either direction. `lea` changes only its offset. No address register is ever trusted more than the running ring.
@@ -75,7 +98,7 @@ These hold for any program and any bytes.
 - The details that an address register keeps ready give the same answer as the segment table. Code and constants never change, so decoded code never goes stale.
 
 **Secrets**
-- If two machines differ only in what's in segments that a ring may not read, a run gives both the same outcome, registers and readable memory, as long as no more trusted ring runs an instruction. What such a ring gives away is up to its code. The tables of segments and gates aren't secret, and the proof says nothing of how long the host takes.
+- If two machines differ only in what's in segments that a ring may not read, a run gives both the same outcome, registers, failures and readable memory, as long as no more trusted ring runs an instruction. What such a ring gives away is up to its code, and includes the status of a call to it. The tables of segments and gates aren't secret, and the proof says nothing of how long the host takes.
 
 **Starting and ending**
 - `Machine.new` accepts exactly the programs that `is_valid` describes, in [processor/program.stet](processor/program.stet). The machine begins at the program's start, with its declared bytes, an empty stack and no address in memory.
@@ -87,7 +110,8 @@ The proofs start from a `Program`, and speak of instructions once they're decode
 - The rest of the decoding, and what's shown by the methods that a host reads a machine with.
 - What arithmetic and `trust` compute, where jumps land, how far `sp` moves within a ring, and that an instruction leaves the other number registers alone.
 - When an instruction faults, unless it's an access, a gate call or a gate call's return, and which fault it reports, unless it's a gate call.
-- That a run counts its steps exactly, and gives the same result however it's split up.
-- The assembler, including `max_bytes`, and the wording of faults and errors. The assembler and `describe` keep some run-time guards, which no proof covers.
+- That a run counts one step for each instruction, which budgets rely on too, and gives the same result however it's split up.
+- The assembler, including `max_bytes`, and the wording of faults, failures and errors. The assembler and `describe` keep some run-time guards, which no proof covers.
+- That steps stay quick under many calls, which test/deepest.stet tries with 65,536. That repeated failures take no more memory was measured by hand.
 
-The first four are compared, step by step, with a plain model on 5,000 random programs, which reach every kind of fault. Those vary the order, number and `readers` of their segments, and have gates of up to seven parameters. tests/secrets.tests runs such programs beside twins with other secrets, and tests/attacks.tests has handwritten attacks.
+The first four are compared, step by step, with a plain model on 5,000 random programs, which reach every kind of fault, and on 3,000 more with budgets, whose calls fail in every way. Those vary the order, number and `readers` of their segments, and have gates of up to seven parameters. tests/secrets.tests runs such programs beside twins with other secrets, and tests/attacks.tests has handwritten attacks.
