@@ -11,15 +11,17 @@ None.
 5. The segment details that are kept ready never give a different answer from the segment table.
 6. No program's bytes can crash or hang the host, except that making a machine has no memory limit. A run ends with a result, an exact fault, or its steps used up.
 7. A gate call that passes every check is made. Whether it returns or fails, its caller goes on at the instruction after it.
-8. An address keeps its segment and offset wherever it's copied, and a number never becomes one.
+8. An address keeps its segment and offset wherever it's copied, and a number never becomes one. Nor do bytes that the host writes.
 9. What a ring sees doesn't depend on the segments that it may not read, unless a more trusted ring tells it. The status of a contained call is something that the called ring tells.
 10. Covered code never ends the run or outlasts its budget, and a failed call leaves nothing in its caller's registers but what was there and the status.
 11. A contained call never cuts short a ring that's more trusted than its entry's, and its budget never depends on how long that ring ran.
 12. A run gives the same result however it's split up.
 13. A step takes no longer when many calls cover it, and repeated failures take no more memory.
+14. A host's write changes the bytes that it names and no others, and a refused write changes nothing.
+15. A host's write takes time for its own bytes, and not for the size of the segment.
 
 ## Other rules
-PROCESSOR.md defines the instructions, the checks, contained calls and the assembly language. Beyond that:
+PROCESSOR.md defines the instructions, the checks, contained calls, a host's writes and the assembly language. Beyond that:
 - There are no outward calls, since the return from one would enter the inner ring somewhere other than a gate's entry.
 - The tables of segments and gates are fixed once a machine is made.
 - Any ring may halt. A halt or a fault goes to the host, unless a contained call covers it.
@@ -27,6 +29,7 @@ PROCESSOR.md defines the instructions, the checks, contained calls and the assem
 - An inner ring's stack isn't cleared between calls, or after a failure. `reserve` uncovers the numbers and addresses that earlier calls left, which may be another app's.
 - `Machine.new` has no memory limit, and a program that asks for more than there is ends the host. `assemble` has `max_bytes`, but a host that takes a `Program` from a stranger has to add up its segments' limits, and look at its `max_call_depth`.
 - A contained call that stays in its ring shares its caller's stack and rights, and a failure doesn't undo what it wrote there.
+- A gate checks its arguments once, at the `enter`. If the host then writes a new length over one, the receiver sees it unchecked, though each access still has only its address's rights.
 - A failure is counted against the gate of the call that failed, and not those of the calls that are dropped with it.
 - A `halt` that fails a call takes nothing from any budget, just as a fault doesn't.
 - A jump past the end of its segment succeeds, and the fault is reported at its destination.

@@ -57,6 +57,19 @@ A failure takes two of the run's steps, and no budget:
 1. The first only records it, against the call's gate. The location, ring, registers, stacks and memory stay as they were, so a host that takes single steps can examine them.
 2. The second always follows, and drops the failed call and all calls made under it. The caller goes on after its `enter`, in its own ring and on its own stack, without the arguments. `r0` to `r14` and `a0` to `a7` are as they were at that `enter`. Memory keeps what was written, and the gate stays open.
 
+## Writes by the host
+Before the first run or between any two, the host may write bytes at an offset in a `variables` or `stack` segment of any ring, whichever ring is running and whatever calls are under way. There's no alignment. A write is refused for the first of these that applies, and then changes nothing:
+
+| Refusal | When |
+|-|-|
+| `no_such_segment` | There's no segment with that number |
+| `read_only` | The segment is `code` or `constants`, even if there are no bytes to write |
+| `outside_segment` | The offset is negative, or the bytes would end past the limit |
+
+What the host writes is numbers. So a word that held an address no longer does once any of its bytes is written, even with the value that it had. Writing no bytes changes nothing, and succeeds at any offset from 0 to the limit.
+
+A write takes no step and no budget, and leaves the registers, location, calls and failures as they were. So it doesn't save a call whose failure has been recorded. After a fault that ended a run, the next run tries that instruction again, on the new bytes.
+
 ## Instructions
 Each is eight bytes: the opcode, the fields a, b and c, and a little-endian constant k of 32 bits. Unused fields are ignored. Below, `Ra` is the number register that field a names, and `Aa` is the address register.
 
