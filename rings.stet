@@ -39,6 +39,7 @@ pub type Access = fault.Access
 pub type Failures = fault.Failures
 pub type Failure = fault.Failure
 pub type Cause = fault.Cause
+pub type BadWrite = machine.BadWrite
 
 pub type BadAssembly = line.BadAssembly
 

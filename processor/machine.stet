@@ -200,7 +200,7 @@ spec fn is_code_of(code: [Instruction], entry: Descriptor, memory: Memory) -> Bo
 
 // Takes at most `max_steps` steps. An instruction is one, and a contained call's failure is two.
 // After `:out_of_steps`, another run carries on from there. The machine stays at an instruction
-// whose halt or fault ends the run, so another run gives the same outcome.
+// whose halt or fault ends the run, so another run tries it again.
 pub fn Machine.run(edit self, max_steps: Size) -> Outcome {
   claim terminates
   claim never panics
@@ -854,6 +854,28 @@ pub fn Machine.address(self, register: AddressSource) -> Address {
 // Returns all of a segment's bytes, whatever its ring, or none if there's no such segment.
 pub fn Machine.bytes(self, segment: Int) -> [u8]? {
   @core.memory.bytes_of(try @descriptors.get(segment))
+}
+
+// Why the host can't write some bytes. If several of these apply, the first is reported.
+pub type BadWrite = no_such_segment | read_only | outside_segment
+
+BadWrite is Shown {
+  fn text(self) -> Text {
+    match self {
+      :no_such_segment => "there's no such segment"
+      :read_only => "the segment is read-only"
+      :outside_segment => "the write is outside the segment"
+    }
+  }
+}
+
+// Puts bytes at any offset in a `variables` or `stack` segment, whatever its ring. A word that held
+// an address holds a number once any of its bytes is written.
+pub fn Machine.write(edit self, segment: Int, offset: Int, bytes: [u8]) fails BadWrite {
+  entry = @descriptors.get(segment) else fail :no_such_segment
+  if not entry.kind.is_writable { fail :read_only }
+  if offset < 0 or offset > Int(entry.limit) - bytes.size { fail :outside_segment }
+  @core.memory.overwrite(entry, offset, bytes)
 }
 
 // Returns what's known of a gate's failed calls, or none if there's no such gate.

@@ -108,6 +108,18 @@ pub fn Memory.bytes_of(self, entry: Descriptor) -> [u8] {
   @bytes[entry.base..entry.base + entry.limit]
 }
 
+// This skips the checks too, and is only for the host. What it writes is numbers, so each word that
+// it touches loses its tag.
+pub fn Memory.overwrite(edit self, entry: Descriptor, offset: Size, bytes: [u8]) {
+  // No bytes touch no word, even at an offset that's inside one.
+  if bytes.is_empty() { return }
+
+  start = entry.base + offset
+  end = start + bytes.size
+  @bytes[start..end].copy_from(bytes)
+  @tags[start / word_size..end.ceil_div(word_size)].fill(none)
+}
+
 pub inline fn Memory.load(self, pointer: Pointer, offset: Int, width: Width) -> Int fails Reason {
   claim if succeeds { u64.wrap(result) == @number_at(pointer, offset, width) }
 
