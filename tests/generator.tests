@@ -233,4 +233,19 @@ pub fn random_program(seed: u64, has_budgets: Bool) -> Program {
   program
 }
 
+pub data Write { segment: Int, offset: Int, bytes: List<u8> }
+
+// Half of the time, this aims at or beside a word that holds an address, if there is one.
+pub fn random_write(edit rng: Rng, model: Model) -> Write {
+  bytes = rng.bytes(rng.below(pick(edit rng, [3, 20])))
+  if rng.chance(0.5) and rng.choice(model.stored.keys()) is some((segment, word)) {
+    return Write { segment, offset: 8 * word + rng.between(-9, 9), bytes }
+  }
+
+  segment = rng.between(-1, model.bytes.size)
+  limit = model.bytes.get(segment)?.size else 0
+  offset = if rng.chance(0.05) { Int.wrap(rng.next()) } else { rng.between(-1, limit + 1) }
+  Write { segment, offset, bytes }
+}
+
 fn is_at_blank(model: Model) -> Bool { model.bytes[model.at.segment].le64(model.at.offset) == 0 }

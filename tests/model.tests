@@ -2,8 +2,8 @@
 // program's segments on each access, and shares no code with the real one. It makes no effort to
 // check before it changes things, since `step` throws a faulting instruction's work away.
 import rings {
-  Access, Address, Cause, Failure, Failures, Fault, Location, Mode, Outcome, Program, Reason,
-  Refusal, Ring,
+  Access, Address, BadWrite, Cause, Failure, Failures, Fault, Location, Mode, Outcome, Program,
+  Reason, Refusal, Ring,
 }
 
 pub data Return { to: Location, caller_stack: Address?, contained: Contained? = none }
@@ -111,6 +111,19 @@ fn Model.drop_call(edit self, position: Int) -> Outcome {
 pub fn Model.failures(self, gate: Int) -> Failures {
   own = @log.filter(failure => failure.gate == gate)
   Failures { count: own.size, latest: own.last() }
+}
+
+pub fn Model.write(edit self, segment: Int, offset: Int, bytes: [u8]) fails BadWrite {
+  if not (0 <= segment < @bytes.size) { fail :no_such_segment }
+  if @program.segments[segment].kind is :code | :constants { fail :read_only }
+  if offset < 0 or i128(offset) + i128(bytes.size) > i128(@bytes[segment].size) {
+    fail :outside_segment
+  }
+
+  for i, byte in bytes {
+    @bytes[segment][offset + i] = byte
+    _ = @stored.swap_remove((u16(segment), (offset + i) / 8))
+  }
 }
 
 // How many values the fields a, b and c can have, and what the constant has to be a multiple of.

@@ -1,6 +1,7 @@
 // Runs random programs on the processor and on the model, and compares them after every step.
+import random
 import rings { Failure, Fault, Machine, Outcome, Program }
-import ./generator { max_steps, random_program }
+import ./generator { Write, max_steps, random_program, random_write }
 import ./model { Model }
 
 fn agree(machine: Machine, model: Model) -> Bool {
@@ -152,4 +153,62 @@ test "they agree on programs whose contained calls fail in every way" {
   // That's each way that a run can end, apart from `nothing_to_return_to`.
   expect seen.causes.size == 24
   expect seen.hard_failures.size == 6
+}
+
+// Makes the same write to both, and notes why it was refused or what was unusual about it.
+fn compare_write(edit machine: Machine, edit model: Model, write: Write, edit seen: Set<Text>) {
+  Write { segment, offset, bytes } = write
+  (before, addresses) = (copy machine, model.stored.size)
+  model.write(segment, offset, bytes) catch expected {
+    expect machine.write(segment, offset, bytes) fails refusal and refusal == expected
+    expect machine == before
+    seen.add(expected.name)
+    return
+  }
+
+  machine.write(segment, offset, bytes)
+  if bytes.is_empty() { return }
+  if model.stored.size < addresses { seen.add("over an address") }
+  if model.program.segments[segment].ring < model.ring() { seen.add("in an inner ring") }
+  if not model.covering().is_empty() { seen.add("in a contained call") }
+  if model.failed is not none { seen.add("during a failure") }
+}
+
+// The host writes now and then, and always after a fault, until ten tries have faulted.
+fn compare_runs_with_writes(seed: u64, has_budgets: Bool, edit seen: Set<Text>) {
+  program = random_program(seed, has_budgets)
+  var machine = Machine(program), model = Model(program), rng = random.new(~seed)
+  var faults = 0, has_faulted = false
+  for _ in 0..max_steps {
+    if has_faulted or rng.chance(0.2) {
+      write = random_write(edit rng, model)
+      compare_write(edit machine, edit model, write, edit seen)
+      expect agree(machine, model)
+    }
+
+    outcome = machine.run(1)
+    expected = model.step()
+    expect outcome == expected
+    expect agree(machine, model)
+    if has_faulted and outcome is :out_of_steps { seen.add("mending a fault") }
+    has_faulted = outcome is :faulted(_)
+    if has_faulted { faults += 1 }
+    if outcome is :halted(_) or faults == 10 { break }
+  }
+}
+
+test "the processor agrees with the model when the host writes between steps" (seed: u64) {
+  var seen = Set<Text>()
+  compare_runs_with_writes(seed, has_budgets: each(false, true), edit seen)
+}
+
+test "they agree on writes that are refused in every way, or made at awkward times" {
+  set_time_limit(120s)
+  var seen = Set<Text>()
+  for seed in 0..2000 {
+    compare_runs_with_writes(u64(seed), has_budgets: seed % 2 == 0, edit seen)
+  }
+
+  // The 3 refusals, the 4 cases that `compare_write` notes, and a fault that a write mends.
+  expect seen.size == 8
 }
