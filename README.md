@@ -55,6 +55,36 @@ Move `secret` to ring 3, and it prints `result: 42`.
 - [PROCESSOR.md](PROCESSOR.md) has the instructions, their encoding, the order of the checks and the assembly language.
 - [demo/](demo/main.stet) moves a screen reader from ring to ring, and has apps outlive one that crashes and one that hangs: `stet build demo/main.stet -o tmp/demo && tmp/demo`.
 
+### Feeding a machine
+Before a run or between two, the host can write bytes at any offset in a `variables` or `stack` segment, of any ring. Here a program waits for a key press:
+
+```stet
+program = rings.assemble("""
+  stack app_stack ring 3 limit 0
+  variables key ring 0 readers 3
+    zeros 1
+
+  start app
+  code app ring 3
+    addr a0, key
+  wait:
+    load8 r0, [a0]
+    beq r0, zero, wait
+    halt r0
+  """)
+
+key = program.find_segment("key") else panic("it's declared above")
+var machine = rings.Machine.new(program)
+Console.print("{machine.run(1000)}")
+machine.write(key, 0, "A")
+Console.print("{machine.run(1000)}")
+```
+```text
+out_of_steps
+halted(65)
+```
+A write that's refused fails with a `BadWrite`, which is `:no_such_segment`, `:read_only` or `:outside_segment`. The host writes only numbers, so a stored address stops being one if any of its bytes is written. [PROCESSOR.md](PROCESSOR.md#writes-by-the-host) has the rules.
+
 ### Outliving a helper
 Give its gate a budget of steps, as in `gate help(n) at helper callers 3 budget 1000`, or set a `Gate`'s `budget`. If the helper then faults, halts or uses up those steps, only the call fails. Its caller goes on with its registers as they were, and finds 1, 2 or 3 in `r15`, where a return leaves 0. [PROCESSOR.md](PROCESSOR.md#contained-calls) has the rules. The host can read each gate's failures:
 
@@ -93,16 +123,22 @@ These hold for any program and any bytes.
 
 **Addresses and memory**
 - An address keeps its segment and offset, and gains no trust, when it's stored, loaded or passed through a gate in either direction. `lea` changes only its offset. No address register is ever trusted more than the running ring.
-- A word holds an address only if one was stored or copied there, and nothing has been stored over any part of it since.
+- A word holds an address only if one was stored or copied there, and neither a store nor the host has written over any part of it since.
 - A load, store, push or pop succeeds exactly when it's aligned, inside its segment's limit and allowed to the address's trust, unless it would load a number as an address. A load gives the number in those bytes, and a store puts its number there and changes no others.
 - The details that an address register keeps ready give the same answer as the segment table. Code and constants never change, so decoded code never goes stale.
 
+**Writes by the host**
+- A write is refused exactly when PROCESSOR.md says, for the first reason that applies, and then changes nothing.
+- Otherwise `bytes(segment)` shows the new bytes, and every other byte of every segment is as it was. So are the registers, location, calls, budgets and failures.
+- A word that a write touches holds no address afterward. Every other word holds the address that it did, if any, with the same trust.
+
 **Secrets**
 - If two machines differ only in what's in segments that a ring may not read, a run gives both the same outcome, registers, failures and readable memory, as long as no more trusted ring runs an instruction. What such a ring gives away is up to its code, and includes the status of a call to it. The tables of segments and gates aren't secret, and the proof says nothing of how long the host takes.
+- That covers a machine before and after the host writes to a segment that the ring may not read.
 
 **Starting and ending**
 - `Machine.new` accepts exactly the programs that `is_valid` describes, in [processor/program.stet](processor/program.stet). The machine begins at the program's start, with its declared bytes, an empty stack and no address in memory.
-- `run` always ends. Neither it nor `Machine.new` panics, short of running out of memory.
+- `run` always ends. It never panics, and nor do `write` and `Machine.new`, short of running out of memory.
 
 The proofs start from a `Program`, and speak of instructions once they're decoded. Of the decoding, they cover just the gate that an `enter` names, and the place that an `addr` does. `stet prove --list-claims` lists the claims.
 
@@ -113,5 +149,6 @@ The proofs start from a `Program`, and speak of instructions once they're decode
 - That a run counts one step for each instruction, which budgets rely on too, and gives the same result however it's split up.
 - The assembler, including `max_bytes`, and the wording of faults, failures and errors. The assembler and `describe` keep some run-time guards, which no proof covers.
 - That steps stay quick under many calls, which test/deepest.stet tries with 65,536. That repeated failures take no more memory was measured by hand.
+- That a write takes no time for the size of its segment, which test/writes.stet tries with a million writes to 100 MB.
 
-The first four are compared, step by step, with a plain model on 5,000 random programs, which reach every kind of fault, and on 3,000 more with budgets, whose calls fail in every way. Those vary the order, number and `readers` of their segments, and have gates of up to seven parameters. tests/secrets.tests runs such programs beside twins with other secrets, and tests/attacks.tests has handwritten attacks.
+The first four are compared, step by step, with a plain model on 5,000 random programs, which reach every kind of fault, and on 3,000 more with budgets, whose calls fail in every way. In 2,000 runs, the host also makes random writes between the steps. The programs vary the order, number and `readers` of their segments, and have gates of up to seven parameters. tests/secrets.tests runs such programs beside twins with other secrets, and tests/attacks.tests has handwritten attacks.
