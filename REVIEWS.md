@@ -1,0 +1,48 @@
+# Reviews
+
+## 2027-01-08, of 5bb46c4
+**No bug found.**
+
+### What was tried
+All of it ran through a host that imports the package, and isn't committed.
+- 40,000 random programs in assembly, beside a new model written from PROCESSOR.md, with runs of mixed lengths, small call depths and the host's writes between runs. They made 24,000 gate calls and 10,000 failures. Every outcome, register, byte and message agreed.
+- 20,000 damaged copies of the demo's source, and 20,000 helpers made of random bytes. None panicked.
+- Odd text: CR LF, a byte order mark, non-ASCII, `;` and keywords inside quotes, keywords as labels, and numbers at each limit. Also the least and greatest offsets and argument lengths.
+- A million instructions, gates, labels or data items, each in under a second. Writes took the same time in segments of 1 KB and 100 MB.
+- README.md's examples, the demo, the benchmark and test/largest.stet.
+
+### For the owner to decide
+These follow the written rules, so they aren't counted as bugs, but each could hurt a user.
+
+1. **A contained helper can make a correct kernel fault, and so end the run.** All rings share `max_call_depth`. Here a helper recurses without end, and calls the kernel at each level:
+   ```text
+   stack s0 ring 0 limit 256
+   stack s2 ring 2 limit 256
+   stack s3 ring 3 limit 256
+   gate help() at helper callers 3 budget 1000000
+   gate log() at kernel callers 2
+   start app
+   code app ring 3
+     enter help
+     halt r15
+   code helper ring 2
+   again: enter log
+     call again
+   code kernel ring 0
+     call done
+   done: ret
+   ```
+   The run ends with `fault at kernel+0 in ring 0: calls would nest deeper than the max_call_depth of 65536`. Without the kernel's `call`, the app outlives the helper and the result is 1. README.md says that a caller outlives a helper that crashes or hangs. Should an inner ring have some depth of its own?
+2. **In the same way, an app can stop a kernel's routine halfway, and carry on.** A ring 0 gate with `budget 100` adds 10 to one balance, and then `call`s a routine that takes 10 from another. From 0 and 100, they become 10 and 90. If the app first nests 65,535 calls, they become 10 and 100, and it goes on with status 1.
+3. **A budget doesn't bound the host's time.** A gate call is one step, however many parameters it has, and `max_bytes` doesn't count them. With a gate of 120,000 parameters and under 1 MB of segments, `run(100_000)` took 3.6 s, where ordinary steps would take 0.2 ms. That matters to a host that runs a stranger's source.
+4. **A length that the host writes isn't checked again.** Just after an `enter` that passed an address at its segment's limit and a length of 0, the host wrote 255 over the length, and the receiver popped 255. Each access is still checked, but a kernel that relies on the gate would fault.
+
+The owner has already settled these, and each behaved as NOTES.md or PROCESSOR.md says:
+- A helper that was given `read 1` wrote another byte of its caller's segment.
+- `reserve` uncovered an earlier call's argument on an inner stack.
+- A helper in its caller's ring overwrote the caller's stack, and its failure didn't undo that.
+- A kernel that halts or loops under a contained helper ends or holds up the run.
+- Without `max_bytes`, 65,000 segments of 4 GiB ended the host, out of memory.
+
+### What's called proved
+The claims about ordinary instructions stop at `Core.run`. `Machine.run_core` calls that and has no claims, and `run_segment`'s claim compares it with itself, through `after_core`. In a scratch copy, it was made to clear r1 on a fault, and then to forge an address with ring 0's trust. `stet prove` passed both times, and the tests caught both. The committed code has neither slip.
