@@ -104,21 +104,21 @@ A failure has a `ring`, a `location` and a `cause`, which is `:faulted(reason)`,
 Code is decoded once, and each address register keeps its segment's base and limits with the rights folded in, so an ordinary access never looks at the segment table. On one x86-64 core, [bench/](bench/main.stet) takes about 2 ns an instruction, with or without memory accesses, and about 50 ns for a trip to ring 0 and back with a checked buffer. A budget makes that trip about a third slower, since the caller's registers are saved. A step takes no longer when many calls cover it.
 
 ## What's proved
-These hold for any program and any bytes.
+These hold for any program and any bytes, within the two limits under [Where the proofs stop](#where-the-proofs-stop). An address's *trust* is the least trusted ring that has held it, and gives its rights.
 
 **Gates**
 - The ring becomes more trusted only by an `enter`, which arrives at the entry of the gate that its bytes name.
-- Unless a budget runs out before its `enter`, a gate call goes through if it passes every check that PROCESSOR.md lists, and only then. That includes each argument's kind, and each address's rights and length, by the least trusted ring that has held it.
-- A call that's refused reports the first check that failed, and leaves the whole machine unchanged. Any other instruction that faults changes nothing either. In covered code, that step changes only the record of failures.
+- Unless a budget runs out before its `enter`, a gate call goes through if it passes every check that PROCESSOR.md lists, and only then. Those include each argument's kind, and that each address's trust allows it the declared length.
+- A call that's refused reports the first check that failed, and leaves the whole machine unchanged. Any other instruction that faults changes nothing either. If the fault fails a contained call, that step changes only the record of failures.
 - An inward call starts the inner stack with just the arguments, as they were pushed, and writes no other memory. So what earlier calls left in the rest of that stack is still there.
 - A `ret` lands just after the latest `call` or `enter` that's still under way, and never goes inward. After a gate call, the caller has its own stack back, without the arguments.
 
 **Contained calls**
-- A gate call is contained exactly if its gate has a budget. It starts with all of that budget, and covers its entry's ring until it returns or is dropped.
-- Covered code never ends the run.
-- Each step that a run counts, apart from a failure's two, is taken from the budget of every call that covers it, and from no other. None goes over its budget, and a more trusted ring's steps cost it nothing.
-- If a call that covers the next instruction has no budget left, the oldest such call fails. Otherwise only a fault or a halt fails a call, and that's the newest. A call fails only while its entry's ring is running.
-- A failure's first step records it against that call's gate, and changes nothing else. The next step drops the call and all that were made under it. The caller goes on after its `enter`, on its own stack without the arguments, with the status in `r15` and its other registers as they were. Memory doesn't change.
+- A gate call is contained exactly if its gate has a budget. It starts with all of that budget. Until it returns or is dropped, it *covers* all code that runs in its entry's ring.
+- Covered code never ends the run. But a more trusted ring that it calls still can, even by a fault that the helper brought about, as when it has used up `max_call_depth`.
+- Each step of covered code is taken from the budget of every call that covers it, and from no other. No call goes over its budget, or pays for a more trusted ring's steps.
+- If a call that covers the next instruction has no budget left, the oldest such call fails. Otherwise only a fault or a halt fails a call, and it fails the newest that covers it. A call fails only while its entry's ring is running.
+- A failure takes two steps, and no budget. The first records it against that call's gate, and changes nothing else. The second drops the call and all that were made under it. The caller goes on after its `enter`, on its own stack without the arguments, with the status in `r15` and its other registers as they were. Memory doesn't change.
 - A contained call's return sets `r15` to 0, and no other gate call's return changes a number.
 
 **Addresses and memory**
@@ -134,19 +134,23 @@ These hold for any program and any bytes.
 
 **Secrets**
 - If two machines differ only in what's in segments that a ring may not read, a run gives both the same outcome, registers, failures and readable memory, as long as no more trusted ring runs an instruction. What such a ring gives away is up to its code, and includes the status of a call to it. The tables of segments and gates aren't secret, and the proof says nothing of how long the host takes.
-- That covers a machine before and after the host writes to a segment that the ring may not read.
+- In the same way, a ring can't tell that the host has written to a segment that it may not read.
 
 **Starting and ending**
 - `Machine.new` accepts exactly the programs that `is_valid` describes, in [processor/program.stet](processor/program.stet). The machine begins at the program's start, with its declared bytes, an empty stack and no address in memory.
 - `run` always ends. It never panics, and nor do `write` and `Machine.new`, short of running out of memory.
 
-The proofs start from a `Program`, and speak of instructions once they're decoded. Of the decoding, they cover just the gate that an `enter` names, and the place that an `addr` does. `stet prove --list-claims` lists the claims.
+### Where the proofs stop
+- They start from a `Program`, and speak of instructions once they're decoded. Of the decoding, they prove only that an `enter` gets the gate that its bytes name, and an `addr` the place.
+- The rules for faults, returns, addresses and memory are proved for each instruction. That `run` leaves the registers, memory and location alone between instructions is only tested.
+
+`stet prove --list-claims` lists the claims.
 
 ## What's only tested
 - The rest of the decoding, and what's shown by the methods that a host reads a machine with.
 - What arithmetic and `trust` compute, where jumps land, how far `sp` moves within a ring, and that an instruction leaves the other number registers alone.
 - When an instruction faults, unless it's an access, a gate call or a gate call's return, and which fault it reports, unless it's a gate call.
-- That a run counts one step for each instruction, which budgets rely on too, and gives the same result however it's split up.
+- That a run changes nothing between its instructions, counts one step for each, and gives the same result however it's split up. Budgets rely on that count too.
 - The assembler, including `max_bytes`, and the wording of faults, failures and errors. The assembler and `describe` keep some run-time guards, which no proof covers.
 - That steps stay quick under many calls, which test/deepest.stet tries with 65,536. That repeated failures take no more memory was measured by hand.
 - That a write takes no time for the size of its segment, which test/writes.stet tries with a million writes to 100 MB.
