@@ -1,0 +1,127 @@
+// Each ring has the whole of `max_call_depth` to itself.
+import rings { Failures, Machine, Program }
+import ./helpers { with_stacks }
+
+fn program_for(body: Str) -> Program { rings.assemble(with_stacks(body)) }
+
+// How a run ends, the words of its `variables`, and a line for each gate that has failures.
+data Report { ending: Text, words: List<u64> = [], failures: List<Text> = [] }
+
+fn report_on(program: Program) -> Report {
+  var machine = Machine(program)
+  outcome = machine.run(1_000_000)
+  ending = if outcome is :faulted(fault) { fault.describe(program) } else { "{outcome}" }
+  var report = Report { ending }
+  for number, segment in program.segments {
+    if segment.kind is :variables and machine.bytes(number) is some(bytes) {
+      report.words.append(bytes.chunks(8).map(word => word.load_le64(0)))
+    }
+  }
+
+  for gate in 0..program.gates.size {
+    Failures { count, latest } = machine.failures(gate) else panic("the gate exists")
+    if latest is some(failure) { report.failures.push("{count} {failure.describe(program)}") }
+  }
+
+  report
+}
+
+fn too_deep(place: Str, depth: Int) -> Text {
+  "fault at {place}: calls would nest deeper than the max_call_depth of {depth}"
+}
+
+test "a helper that recurses without end fails, and the kernel that it calls doesn't" {
+  program = program_for("""
+      enter help
+      halt r15
+    gate help() at helper callers 3 budget 1000000
+    code helper ring 2
+    again: enter log
+      call again
+    gate log() at kernel callers 2
+    code kernel ring 0
+      call done
+    done: ret
+    """)
+
+  failure = "1 call through help failed: {too_deep("helper+0 in ring 2", 65_536)}"
+  expect report_on(program) == Report { ending: "halted(1)", failures: [failure] }
+}
+
+// The app nests this many calls, and then has the kernel move 10 between two balances.
+fn moving_under(calls: Int) -> Program {
+  program_for("""
+      mov r1, {calls}
+    down: beq r1, zero, go
+      sub r1, r1, 1
+      call down
+    go: enter move
+      halt r15
+    variables balances ring 0
+      words 0, 100
+    gate move() at kernel callers 3 budget 100
+    code kernel ring 0
+      addr a0, balances
+      mov r2, 10
+      store64 r2, [a0]
+      call take
+      ret
+    take: mov r2, 90
+      store64 r2, [a0 + 8]
+      ret
+    """)
+}
+
+test "an app's deep calls can't stop a kernel's routine halfway" {
+  expect report_on(moving_under(each(0, 65_535))) == Report { ending: "halted(0)", words: [10, 90] }
+  expect report_on(moving_under(65_536))
+    == Report { ending: too_deep("app+32 in ring 3", 65_536), words: [0, 100] }
+}
+
+test "a gate call counts against the ring that makes it, and not the one that it enters" {
+  var program = program_for("""
+      call next
+    next: enter help
+    gate help() at helper callers 3
+    code helper ring 2
+      call next
+    next: enter drive
+    gate drive() at driver callers 2
+    code driver ring 1
+      call next
+    next: enter count
+    gate count() at kernel callers 1
+    code kernel ring 0
+    again: add r0, r0, 1
+      call again
+    """)
+
+  (depth, place, count) =
+    each((2, "kernel+8 in ring 0", 3), (1, "app+8 in ring 3", 0), (0, "app+0 in ring 3", 0))
+  program.max_call_depth = depth
+  var machine = Machine(program)
+  expect machine.run(99) is :faulted(fault) and fault.describe(program) == too_deep(place, depth)
+  expect machine.number(0) == count
+}
+
+test "dropped calls no longer count, and a helper in its caller's ring shares that ring's depth" {
+  (ring, count): (Int, u64) = each((2, 8), (3, 6))
+  program = program_for("""
+      enter help
+      enter help
+      halt r15
+    variables count ring 3
+      words 0
+    gate help() at helper callers 3 budget 1000
+    code helper ring {ring}
+    again: addr a0, count
+      load64 r0, [a0]
+      add r0, r0, 1
+      store64 r0, [a0]
+      call again
+    """)
+
+  failure = "2 call through help failed: {too_deep("helper+32 in ring {ring}", 3)}"
+  expect report_on(Program { ..program, max_call_depth: 3 })
+    == Report { ending: "halted(1)", words: [count], failures: [failure] }
+}
