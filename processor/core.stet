@@ -72,6 +72,13 @@ pub fn Core.run(edit self, code: [Instruction], context: Context, edit steps_lef
   claim context.outer_returns <= @returns.size
     and every i in 0..context.outer_returns { @returns[i] == (old @returns)[i] }
 
+  // A `call` is refused exactly when there's no room for its return address.
+  claim if old steps_left == 1 and code.get(old @next) is some(:call(_)) {
+    if old @returns.size < context.max_returns { succeeds } else { fails :calls_too_deep }
+  }
+
+  claim if fails :calls_too_deep { @returns.size >= context.max_returns }
+
   // It's `execute`, repeated. That lets a proof compare two runs.
   spec whole = (old self).after_running(code, context, old steps_left)
 
@@ -166,6 +173,11 @@ inline fn Core.execute(edit self, instruction: Instruction, context: Context) ->
 
   // A `ret` lands just after the latest `call` that hasn't returned.
   claim if succeeds and result is none { keeps_returns(instruction, old self, self) }
+
+  // A `call` is refused exactly when there's no room for its return address.
+  claim if instruction is :call(_) and old @returns.size < context.max_returns { succeeds }
+  claim (fails :calls_too_deep)
+    == (instruction is :call(_) and old @returns.size >= context.max_returns)
 
   var next = @next + 1
   match instruction {

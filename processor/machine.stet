@@ -480,6 +480,13 @@ inline fn Machine.run_segment(edit self, edit steps_left: Size) -> Outcome? fail
 // The core knows nothing of budgets. It's given no more steps than they have, and charged
 // afterward.
 inline fn Machine.run_core(edit self, edit steps_left: Size) -> Exit? fails Reason {
+  // A `call` is refused exactly when its own ring has no depth left.
+  claim if old steps_left == 1 and (old self).next_instruction() is some(:call(_)) {
+    if (old self).own_calls() < @max_call_depth { succeeds } else { fails :calls_too_deep }
+  }
+
+  claim if fails :calls_too_deep { @own_calls() >= @max_call_depth }
+
   ring = @ring()
   allowed = @steps_allowed(steps_left)
   context = Context {
@@ -635,6 +642,9 @@ fn Machine.enter(edit self, number: u32) fails Reason {
   claim if succeeds { @location() == @gates[number].entry }
   claim @core.numbers == old @core.numbers and @core.returns == old @core.returns
 
+  // An inner ring starts with the whole of `max_call_depth`, however many calls led to it.
+  claim if @ring() != (old self).ring() { @own_calls() == 0 }
+
   // An inner ring's stack starts afresh, with just the arguments on it.
   claim if @ring() != (old self).ring() {
     sp = @address(stack_register)
@@ -738,13 +748,21 @@ fn Machine.enter(edit self, number: u32) fails Reason {
   @core.next = gate.entry.offset / word_size
 }
 
+// How many of the calls under way the running ring has made. None goes outward, so those are all
+// that were made since the last gate call from a less trusted ring.
+spec fn Machine.own_calls(self) -> Int {
+  inward = @callers.find_last_where(caller => caller.ring() > @ring())
+    else return @callers.size + @core.returns.size
+  @callers[inward + 1..].size + @core.returns.size - @callers[inward].returns
+}
+
 // The checks that PROCESSOR.md lists for a gate call.
 spec fn Machine.may_enter(self, number: u32) -> Bool {
   gate = @gates.get(number) else return false
   inner = @descriptors.get(gate.entry.segment) else return false
   (stack, count) = (@core.pointers[stack_register], gate.parameters.size)
   inner.ring <= @ring() <= gate.callers
-    and @callers.size + @core.returns.size < @max_call_depth
+    and @own_calls() < @max_call_depth
     and stack.has_words(@descriptors, count)
     and gates.are_fair(gates.words_on(@core.memory, stack, count), gate.parameters, @descriptors)
     and (inner.ring == @ring() or every entry in @descriptors {
@@ -758,7 +776,7 @@ spec fn Machine.gate_fault(self, number: u32) -> Reason? {
   (stack, count) = (@core.pointers[stack_register], gate.parameters.size)
   if @ring() > gate.callers { return :gate_forbidden(number) }
   if @ring() < gate.ring { return :outward_call(number) }
-  if @callers.size + @core.returns.size >= @max_call_depth { return :calls_too_deep }
+  if @own_calls() >= @max_call_depth { return :calls_too_deep }
   if not stack.has_words(@descriptors, count) { return :missing_arguments }
   words = gates.words_on(@core.memory, stack, count)
   if gates.are_fair(words, gate.parameters, @descriptors) { return :stack_overflow(gate.ring) }

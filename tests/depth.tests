@@ -1,6 +1,9 @@
 // Each ring has the whole of `max_call_depth` to itself.
+import random
 import rings { Failures, Machine, Program }
+import ./generator { max_steps, random_program, under_calls }
 import ./helpers { with_stacks }
+import ./secrets { look_alike }
 
 fn program_for(body: Str) -> Program { rings.assemble(with_stacks(body)) }
 
@@ -124,4 +127,42 @@ test "dropped calls no longer count, and a helper in its caller's ring shares th
   failure = "2 call through help failed: {too_deep("helper+32 in ring {ring}", 3)}"
   expect report_on(Program { ..program, max_call_depth: 3 })
     == Report { ending: "halted(1)", words: [count], failures: [failure] }
+}
+
+// Steps a random program beside a twin whose outermost ring has first nested some calls. Only a
+// step of that ring may tell them apart. Returns whether an inner ring used up its own depth.
+fn compare_with_nested(seed: u64, has_budgets: Bool) -> Bool {
+  var program = random_program(seed, has_budgets), rng = random.new(~seed)
+  program.max_call_depth = rng.between(2, 4)
+  count = rng.between(1, program.max_call_depth - 1)
+  nested = under_calls(edit rng, program, count)
+  var machine = Machine(Program { ..nested, start: program.start }), twin = Machine(nested)
+  expect twin.run(count) == :out_of_steps and look_alike(machine, twin, nested, 0)
+
+  outermost = machine.ring()
+  for _ in 0..max_steps {
+    is_inner = machine.ring() < outermost
+    outcome = machine.run(1)
+    is_same = twin.run(1) == outcome and look_alike(machine, twin, nested, 0)
+    expect is_same or not is_inner
+    if not is_same or outcome is not :out_of_steps {
+      return is_inner and outcome is :faulted(fault) and fault.reason is :calls_too_deep
+    }
+  }
+
+  false
+}
+
+test "an inner ring does the same however deeply an outer one has nested its calls" (seed: u64) {
+  _ = compare_with_nested(seed, has_budgets: each(false, true))
+}
+
+test "that holds in programs whose inner rings use up their own depth" {
+  set_time_limit(120s)
+  var used_up = 0
+  for seed in 0..2000 {
+    if compare_with_nested(u64(seed), has_budgets: seed % 2 == 0) { used_up += 1 }
+  }
+
+  expect used_up >= 20
 }

@@ -233,6 +233,28 @@ pub fn random_program(seed: u64, has_budgets: Bool) -> Program {
   program
 }
 
+// Adds code in the starting ring that nests this many calls, of every kind. The last goes to the
+// program's old start, and the first is its new one.
+pub fn under_calls(edit rng: Rng, program: Program, count: Int) -> Program {
+  var nested = copy program, contents = List<u8>()
+  segment = u16(program.segments.size)
+  for made in 1..=count {
+    entry = if made == count { program.start } else { Location { segment, offset: u32(8 * made) } }
+    if made < count and rng.chance(0.5) {
+      contents.append(encode(0x50, [0, 0, 0], entry.offset))
+    } else {
+      contents.append(encode(0x52, [0, 0, 0], nested.gates.size))
+      budget: u32? = if rng.chance(0.5) { u32.max_value() } else { none }
+      nested.gates.push(Gate { name: "", entry, callers: 3, budget })
+    }
+  }
+
+  ring = program.segments[program.start.segment].ring
+  nested.segments.push(Segment { name: "", kind: :code, ring, limit: u32(8 * count), contents })
+  nested.start = Location { segment, offset: 0 }
+  nested
+}
+
 pub data Write { segment: Int, offset: Int, bytes: List<u8> }
 
 // Half of the time, this aims at or beside a word that holds an address, if there is one.

@@ -178,7 +178,7 @@ fn Model.execute(edit self) -> Int? fails Reason {
     0x44 => _ = @grow(constant)
     0x45 => _ = @shrink(constant)
     0x50 => {
-      if @returns.size == @program.max_call_depth { fail :calls_too_deep }
+      if @own_calls() == @program.max_call_depth { fail :calls_too_deep }
       @returns.push(Return { to: @at, caller_stack: none })
       @at.offset = constant
     }
@@ -187,6 +187,11 @@ fn Model.execute(edit self) -> Int? fails Reason {
   }
 
   none
+}
+
+// A call counts against the ring that ran it, which is the one that it will return to.
+fn Model.own_calls(self) -> Int {
+  @returns.count(back => @program.segments[back.to.segment].ring == @ring())
 }
 
 fn Model.value(self, register: u8, constant: u32) -> Int {
@@ -308,7 +313,7 @@ fn Model.enter(edit self, number: u32) fails Reason {
   ring = @program.segments[gate.entry.segment].ring
   if @ring() > gate.callers { fail :gate_forbidden(number) }
   if ring > @ring() { fail :outward_call(number) }
-  if @returns.size == @program.max_call_depth { fail :calls_too_deep }
+  if @own_calls() == @program.max_call_depth { fail :calls_too_deep }
 
   var arguments = List<Argument>()
   for _ in 0..gate.parameters.size { arguments.insert(0, @pop_argument()) }

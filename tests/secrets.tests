@@ -17,7 +17,7 @@ fn with_other_secrets(program: Program, ring: Ring, seed: u64) -> Program {
   twin
 }
 
-fn look_alike(a: Machine, b: Machine, program: Program, ring: Ring) -> Bool {
+pub fn look_alike(a: Machine, b: Machine, program: Program, ring: Ring) -> Bool {
   a.location() == b.location()
     and (every i in 0..17 { a.number(u8(i)) == b.number(u8(i)) })
     and (every i in 0..9 { a.address(u8(i)) == b.address(u8(i)) })
