@@ -19,21 +19,21 @@ None.
 13. A step takes no longer when many calls cover it, and repeated failures take no more memory.
 14. A host's write changes the bytes that it names and no others, and a refused write changes nothing.
 15. A host's write takes time for its own bytes, and not for the size of the segment.
+16. How deeply a less trusted ring has nested its calls never changes what a more trusted ring does once it's entered.
 
 ## Other rules
-PROCESSOR.md defines the instructions, the checks, contained calls, a host's writes and the assembly language. Beyond that:
+PROCESSOR.md defines the instructions, the checks, call depth, contained calls, a host's writes and the assembly language. Beyond that:
 - There are no outward calls, since the return from one would enter the inner ring somewhere other than a gate's entry.
 - The tables of segments and gates are fixed once a machine is made.
 - Any ring may halt. A halt or a fault goes to the host, unless a contained call covers it.
 - A gate checks an argument's length and mode, and doesn't confine its receiver. Given `read 1`, the receiver can still read or write whatever the first caller could in that segment.
 - An inner ring's stack isn't cleared between calls, or after a failure. `reserve` uncovers the numbers and addresses that earlier calls left, which may be another app's.
 - `Machine.new` has no memory limit, and a program that asks for more than there is ends the host. `assemble` has `max_bytes`, but a host that takes a `Program` from a stranger has to add up its segments' limits, and look at its `max_call_depth`.
-- A contained call that stays in its ring shares its caller's stack and rights, and a failure doesn't undo what it wrote there.
+- A contained call that stays in its ring shares its caller's stack, rights and call depth, and a failure doesn't undo what it wrote there.
 - A gate checks its arguments once, at the `enter`. If the host then writes a new length over one, the receiver sees it unchecked, though each access still has only its address's rights.
 - A failure is counted against the gate of the call that failed, and not those of the calls that are dropped with it.
 - A `halt` that fails a call takes nothing from any budget, just as a fault doesn't.
 - A jump past the end of its segment succeeds, and the fault is reported at its destination.
-- `max_call_depth` counts plain calls and gate calls together, and is 65,536 unless the program sets it.
 - The assembler doesn't pad code. An instruction that follows part of a word of `bytes` or `zeros` can't be run, and a jump to it is a `bad_instruction`.
 - A gate call is one step, though it takes time for each parameter.
 - A gate's count of failures stops at 2^63 - 1, which would take centuries to reach.

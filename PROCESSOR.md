@@ -31,7 +31,7 @@ Jumps and calls stay in their segment, so a gate is the only way into another. T
 | The gate exists | `no_such_gate` |
 | The caller's ring is no further out than the gate's `callers` | `gate_forbidden` |
 | The entry is in the caller's ring or further in | `outward_call` |
-| Calls stay within the program's `max_call_depth` | `calls_too_deep` |
+| The caller's ring has fewer than `max_call_depth` calls of its own under way | `calls_too_deep` |
 | The caller's stack has a word for each parameter | `missing_arguments` |
 | Each argument is of its declared kind | `expected_number`, `expected_address` |
 | Each address may, by its own trust, read or write the declared length | `argument_refused` |
@@ -40,6 +40,9 @@ Jumps and calls stay in their segment, so a gate is the only way into another. T
 An inward call then starts the inner ring's stack afresh, with copies of the arguments. Within a ring, they stay where they are. Either way the last one is at `[sp]`, so a helper's code is the same in any ring.
 
 `ret` goes back to the caller's ring and stack, drops the arguments, and lowers the trust of each address register to at most the caller's. Registers otherwise pass both ways as they are, so an inner ring should clear any that hold a secret. Return addresses are kept in the processor, and not on a stack.
+
+## Call depth
+Each ring has the whole of `max_call_depth` to itself, which is 65,536 unless the program sets it. A `call` or an `enter` counts against the ring that runs it, wherever it leads, until it returns or is dropped. It's refused as `calls_too_deep` when that ring already has `max_call_depth` calls of its own under way. So an inner ring is always entered with all of its depth left, while a gate within a ring leads to code that shares its caller's.
 
 ## Contained calls
 A call through a gate that has a `budget` is **contained**, whether it goes inward or stays in its ring. It has the same checks, and a refusal is the caller's own fault. Until it returns, it **covers** all that runs in its entry's ring, including deeper calls within that ring. It doesn't cover more trusted rings. A fault or a `halt` that no call covers ends the run.

@@ -113,9 +113,12 @@ These hold for any program and any bytes, within the two limits under [Where the
 - An inward call starts the inner stack with just the arguments, as they were pushed, and writes no other memory. So what earlier calls left in the rest of that stack is still there.
 - A `ret` lands just after the latest `call` or `enter` that's still under way, and never goes inward. After a gate call, the caller has its own stack back, without the arguments.
 
+**Call depth**
+- A `call` is refused as too deep exactly when its own ring already has `max_call_depth` calls under way, and so is an `enter` that passes the earlier checks. An inner ring is entered with none of its own, however many calls led to it.
+
 **Contained calls**
 - A gate call is contained exactly if its gate has a budget. It starts with all of that budget. Until it returns or is dropped, it *covers* all code that runs in its entry's ring.
-- Covered code never ends the run. But a more trusted ring that it calls still can, even by a fault that the helper brought about, as when it has used up `max_call_depth`.
+- Covered code never ends the run. But a more trusted ring that it calls still can, even by a fault that the helper brought about, as when it divides by a 0 that the helper passed.
 - Each step of covered code is taken from the budget of every call that covers it, and from no other. No call goes over its budget, or pays for a more trusted ring's steps.
 - If a call that covers the next instruction has no budget left, the oldest such call fails. Otherwise only a fault or a halt fails a call, and it fails the newest that covers it. A call fails only while its entry's ring is running.
 - A failure takes two steps, and no budget. The first records it against that call's gate, and changes nothing else. The second drops the call and all that were made under it. The caller goes on after its `enter`, on its own stack without the arguments, with the status in `r15` and its other registers as they were. Memory doesn't change.
@@ -151,6 +154,7 @@ These hold for any program and any bytes, within the two limits under [Where the
 - What arithmetic and `trust` compute, where jumps land, how far `sp` moves within a ring, and that an instruction leaves the other number registers alone.
 - When an instruction faults, unless it's an access, a gate call or a gate call's return, and which fault it reports, unless it's a gate call.
 - That a run changes nothing between its instructions, counts one step for each, and gives the same result however it's split up. Budgets rely on that count too.
+- That an outer ring's depth changes nothing else that an inner ring does. tests/depth.tests runs random programs beside twins that have first nested some calls.
 - The assembler, including `max_bytes`, and the wording of faults, failures and errors. The assembler and `describe` keep some run-time guards, which no proof covers.
 - That steps stay quick under many calls, which test/deepest.stet tries with 65,536. That repeated failures take no more memory was measured by hand.
 - That a write takes no time for the size of its segment, which test/writes.stet tries with a million writes to 100 MB.

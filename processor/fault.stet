@@ -15,7 +15,7 @@ pub type Reason =
   | refused(Refusal, Access)
   | stack_overflow(Ring)
   | stack_underflow
-  // The call would pass the program's `max_call_depth`.
+  // The running ring already has `max_call_depth` calls of its own under way.
   | calls_too_deep
   | nothing_to_return_to
   // These three have the gate's number.

@@ -12,7 +12,14 @@ import ./program { BadProgram, Location, Program, Ring, word_size }
 import ./segments { Address, Descriptor, Pointer, Stacks }
 
 // What a gate call's return restores. `stack` is the caller's, without the arguments.
-data Caller { segment: u16, next: Position, stack: Pointer, returns: Size }
+data Caller {
+  segment: u16,
+  next: Position,
+  stack: Pointer,
+  returns: Size,
+  // How many of the calls up to and including this one were made outside its entry's ring.
+  outer_calls: Size,
+}
 
 spec fn Caller.ring(self) -> Ring { @stack.address.trust }
 
@@ -87,6 +94,13 @@ pub type Machine {
   }
   claim every j in 0..@callers.size {
     every i in 0..j { @callers[i].returns <= @callers[j].returns }
+  }
+
+  // An inward call has all the calls so far outside it, and one within a ring adds none to those.
+  claim every i, caller in @callers {
+    entered = @callers.get(i + 1)?.ring() else @descriptors[@segment].ring
+    earlier = @callers.get(i - 1)?.outer_calls else 0
+    caller.outer_calls == if entered < caller.ring() { i + 1 + caller.returns } else { earlier }
   }
 
   // Each contained call is a gate call that's under way, and covers the ring of its gate's entry.
@@ -493,7 +507,7 @@ inline fn Machine.run_core(edit self, edit steps_left: Size) -> Exit? fails Reas
     descriptors: @descriptors,
     ring,
     outer_returns: @callers.last()?.returns else 0,
-    max_returns: @max_call_depth - @callers.size,
+    max_returns: @max_returns(),
   }
 
   var unused: Size = allowed
@@ -506,6 +520,30 @@ inline fn Machine.run_core(edit self, edit steps_left: Size) -> Exit? fails Reas
   @contained.charge(ring, allowed - unused)
   steps_left -= allowed - unused
   exit
+}
+
+// The running ring has no depth left once the core holds this many return addresses.
+inline fn Machine.max_returns(self) -> Int { @max_call_depth + @outer_calls() - @callers.size }
+
+// How many of the calls under way were made by less trusted rings than the running one.
+inline fn Machine.outer_calls(self) -> Size {
+  claim result + @own_calls() == @callers.size + @core.returns.size
+
+  proof share_outer_calls(self, @callers.size - 1)
+  @callers.last()?.outer_calls else 0
+}
+
+// The gate calls that the running ring has made have the `outer_calls` of the one that entered it.
+proof fn share_outer_calls(machine: Machine, last: Int) {
+  require last < machine.callers.size
+  decreases last + 1
+  claim every i in 0..=last {
+    if machine.callers[i].ring() == machine.ring() {
+      machine.callers[last].outer_calls == (machine.callers.get(i - 1)?.outer_calls else 0)
+    }
+  }
+
+  if last >= 0 { share_outer_calls(machine, last - 1) }
 }
 
 inline fn Machine.steps_allowed(self, steps_left: Size) -> Size {
@@ -714,7 +752,7 @@ fn Machine.enter(edit self, number: u32) fails Reason {
   gate = @gates.get(number) else fail :no_such_gate(number)
   ring = @ring()
   gate.check_caller(number, ring)
-  if @callers.size + @core.returns.size >= @max_call_depth { fail :calls_too_deep }
+  if @core.returns.size >= @max_returns() { fail :calls_too_deep }
 
   count = gate.parameters.size
   var stack = @core.pointers[stack_register]
@@ -723,11 +761,13 @@ fn Machine.enter(edit self, number: u32) fails Reason {
 
   // No call goes outward, so an inner ring has no calls under way and its stack is free. Within a
   // ring, the arguments are already where the entry expects them.
+  var outer_calls = @outer_calls()
   if gate.ring < ring {
     var inner_stack = gate.empty_stack
     inner_stack.move_to(inner_stack.top_after_pushing(count) else fail :stack_overflow(gate.ring))
     @core.memory.copy_words(stack, inner_stack, count)
     @core.pointers[stack_register] = inner_stack
+    outer_calls = @callers.size + 1 + @core.returns.size
   }
 
   // The `enter` is charged to the calls that cover it, which don't include the one that it makes.
@@ -742,6 +782,7 @@ fn Machine.enter(edit self, number: u32) fails Reason {
     next: @core.next + 1,
     stack,
     returns: @core.returns.size,
+    outer_calls,
   })
 
   @segment = gate.entry.segment

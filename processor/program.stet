@@ -53,7 +53,7 @@ pub data Program {
   segments: List<Segment>,
   gates: List<Gate> = [],
   start: Location,
-  // How many return addresses the processor can hold.
+  // How many calls each ring may have under way. A call counts against the ring that makes it.
   max_call_depth: Size = 65_536,
 }
 

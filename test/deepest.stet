@@ -1,4 +1,4 @@
-// Nests contained calls as deep as a program may, and fails two million more under them. It would
+// Nests contained calls as deep as one ring may, and fails two million more under them. It would
 // take far too long if a step looked through the calls that cover it. Then the helper hangs until
 // the oldest call's budget is used up, which an argument can set to as much as 4294967295.
 import rings { Machine }
@@ -17,7 +17,7 @@ fn source(budget: Int) -> Text {
 
     start app
     code app ring 3
-      mov r1, 65535
+      mov r1, 65536
       mov r2, {rounds}
       enter oldest
       halt r15
