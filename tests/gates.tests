@@ -111,3 +111,39 @@ fn ending_of(program: Program) -> Outcome {
   var machine = Machine(program)
   machine.run(1000)
 }
+
+// Pushes the numbers from 1 to `count`, and has the kernel add the first to the last.
+fn adding_ends(count: Int) -> Text {
+  parameters = List.filled_by(count, i => "n{i}").join(", ")
+  pushes = List.filled_by(count, i => "mov r1, {i + 1}\npush r1").join("\n")
+  """
+    stack outer ring 3 limit 2040
+    stack inner ring 0 limit 2040
+    gate add_ends({parameters}) at kernel callers 3
+    start app
+    code app ring 3
+      {pushes}
+      enter add_ends
+      halt r0
+    code kernel ring 0
+      load64 r0, [sp + 2032]
+      load64 r1, [sp]
+      add r0, r0, r1
+      ret
+    """
+}
+
+test "a gate can have 255 parameters" {
+  expect ending_of(rings.assemble(adding_ends(255))) == :halted(256)
+}
+
+test "the assembler refuses a 256th" {
+  expect rings.assemble(adding_ends(256)) fails error
+    and "{error}" == "line 3: a gate can have at most 255 parameters"
+}
+
+test "no machine is made if the host adds a 256th" {
+  var program = rings.assemble(adding_ends(255))
+  program.gates[0].parameters.push(:number)
+  expect Machine(program) fails error and "{error}" == "gate add_ends has more than 255 parameters"
+}
