@@ -64,6 +64,9 @@ pub type Machine {
   claim segments.have_one_stack_each(@descriptors)
   claim every caller in @callers { caller.matches(@descriptors) }
 
+  // A gate call is one step, so this limits the work that a step can ask of the host.
+  claim every gate in @gates { gate.parameters.size <= 255 }
+
   claim every method {
     @descriptors == old @descriptors
       and @code == old @code

@@ -145,7 +145,7 @@ pub spec fn Program.is_valid(self) -> Bool {
     and (every segment in @segments { segment.kind != :code or @has_stack(segment.ring) })
     and @is_instruction(@start)
     and every gate in @gates {
-      @is_instruction(gate.entry) and have_lengths(gate.parameters)
+      @is_instruction(gate.entry) and have_lengths(gate.parameters) and gate.parameters.size <= 255
     }
 }
 
