@@ -20,6 +20,7 @@ None.
 14. A host's write changes the bytes that it names and no others, and a refused write changes nothing.
 15. A host's write takes time for its own bytes, and not for the size of the segment.
 16. How deeply a less trusted ring has nested its calls never changes what a more trusted ring does once it's entered.
+17. No machine has a gate of more than 255 parameters.
 
 ## Other rules
 PROCESSOR.md defines the instructions, the checks, call depth, contained calls, a host's writes and the assembly language. Beyond that:

@@ -24,7 +24,7 @@ In memory an address takes one word, which reads as the number `segment << 32 | 
 Numbers are little-endian, and an access has to be aligned to its size. It's refused, in this order, as `read_only`, `too_little_trust`, `past_limit`, `misaligned` or `not_an_address`.
 
 ## Gates
-Jumps and calls stay in their segment, so a gate is the only way into another. The caller pushes the arguments, first to last, and runs `enter`. The processor makes these checks in order, before it changes anything:
+Jumps and calls stay in their segment, so a gate is the only way into another. A gate has at most 255 parameters. The caller pushes the arguments, first to last, and runs `enter`. The processor makes these checks in order, before it changes anything:
 
 | Check | Fault |
 |-|-|
@@ -112,6 +112,6 @@ A line has one statement, and `;` starts a comment. Numbers are decimal, or hexa
 | `bytes "text", 10` | Adds bytes. Text has no escapes |
 | `words 1, -2` | Adds signed 64-bit numbers, with no padding before them |
 | `zeros 100` | Adds that many zero bytes |
-| `gate fill(buffer: write size, size, pattern: read 4) at kernel.fill callers 3` | Declares a gate. A plain parameter is a number. An address has `read` or `write`, and a length that's fixed or names a number parameter |
+| `gate fill(buffer: write size, size, pattern: read 4) at kernel.fill callers 3` | Declares a gate, which has at most 255 parameters. A plain parameter is a number. An address has `read` or `write`, and a length that's fixed or names a number parameter |
 | `gate help(n) at helper callers 3 budget 1000` | Declares a gate that has a budget, of 0 to 4,294,967,295 steps |
 | `start app.main` | Says where the program starts |

@@ -49,6 +49,7 @@ fault at app+16 in ring 3: argument 0: can't read 8 bytes at offset 0 of secret,
 Move `secret` to ring 3, and it prints `result: 42`.
 
 - `max_bytes` limits the total size of the segments. Without it there's no limit, and a few lines can ask for more memory than the host has.
+- A gate can have at most 255 parameters, since its call is one step. The assembler refuses one that has more, and `Machine.new` fails with the `BadProgram` `:too_many_parameters(name)`.
 - A `Program` is plain data. You can edit one, or skip the assembler and build one from your own bytes.
 - `fault.reason` is a variant that you can match on.
 - Between runs, a machine shows its `ring()`, `location()`, `number(register)`, `address(register)` and `bytes(segment)`. `run(1)` takes a single step.
@@ -141,6 +142,7 @@ These hold for any program and any bytes, within the two limits under [Where the
 
 **Starting and ending**
 - `Machine.new` accepts exactly the programs that `is_valid` describes, in [processor/program.stet](processor/program.stet). The machine begins at the program's start, with its declared bytes, an empty stack and no address in memory.
+- No machine has a gate of more than 255 parameters.
 - `run` always ends. It never panics, and nor do `write` and `Machine.new`, short of running out of memory.
 
 ### Where the proofs stop
@@ -155,7 +157,7 @@ These hold for any program and any bytes, within the two limits under [Where the
 - When an instruction faults, unless it's an access, a gate call or a gate call's return, and which fault it reports, unless it's a gate call.
 - That a run changes nothing between its instructions, counts one step for each, and gives the same result however it's split up. Budgets rely on that count too.
 - That an outer ring's depth changes nothing else that an inner ring does. tests/depth.tests runs random programs beside twins that have first nested some calls.
-- The assembler, including `max_bytes`, and the wording of faults, failures and errors. The assembler and `describe` keep some run-time guards, which no proof covers.
+- The assembler, including `max_bytes` and its other refusals, which `BadProgram` is reported, and the wording of faults, failures and errors. The assembler and `describe` keep some run-time guards, which no proof covers.
 - That steps stay quick under many calls, which test/deepest.stet tries with 65,536. That repeated failures take no more memory was measured by hand.
 - That a write takes no time for the size of its segment, which test/writes.stet tries with a million writes to 100 MB.
 

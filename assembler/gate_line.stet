@@ -1,12 +1,16 @@
 // Reads a gate's declaration, such as `gate say(text: read size, size) at kernel.say callers 3`.
 
-import ../processor/program { Gate, Mode, Parameter }
+import ../processor/program { Gate, Mode, Parameter, max_parameters }
 import ./line { Line }
 import ./names { Names }
 
 // Reads what follows the gate's name.
 pub fn read_gate(edit line: Line, name: Str, names: Names) -> Gate {
   parameters = read_parameters(edit line)
+  if parameters.size > max_parameters {
+    fail line.error("a gate can have at most {max_parameters} parameters")
+  }
+
   line.keyword("at")
   entry = names.read_location(edit line)
   line.keyword("callers")

@@ -6,6 +6,9 @@ pub const word_size = 8
 // An instruction names a segment in 16 bits.
 pub const max_segments = 1 << 16
 
+// A gate call is one step but takes time for each parameter, so a longer list could stall the host.
+pub const max_parameters = 255
+
 // Ring 0 is the innermost and the most trusted.
 pub type Ring = u8 where it <= 3
 
@@ -67,6 +70,7 @@ pub type BadProgram =
   | bad_start
   | bad_entry(Text)
   | bad_length(Text)
+  | too_many_parameters(Text)
 
 BadProgram is Shown {
   fn text(self) -> Text {
@@ -79,6 +83,7 @@ BadProgram is Shown {
       :bad_start => "the program doesn't start at an instruction"
       :bad_entry(name) => "the entry of gate {name} isn't an instruction"
       :bad_length(name) => "gate {name} takes a length from something other than a number parameter"
+      :too_many_parameters(name) => "gate {name} has more than {max_parameters} parameters"
     }
   }
 }
@@ -122,6 +127,7 @@ pub fn Program.validate(self) fails BadProgram {
   for gate in @gates {
     if not @has_instruction_at(gate.entry) { fail :bad_entry(gate.name) }
     if not gate.lengths_are_numbers() { fail :bad_length(gate.name) }
+    if gate.parameters.size > max_parameters { fail :too_many_parameters(gate.name) }
   }
 }
 

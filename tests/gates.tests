@@ -79,11 +79,11 @@ test "an address keeps every bit of its segment and offset, in memory and throug
   expect machine.address(each(0, 1, 2)) == Address { segment, offset, trust: 3 }
 }
 
-// Passes 300 buffers to the kernel. Each is the app's own, apart from the one at `odd_one`.
+// Passes 255 buffers to the kernel. Each is the app's own, apart from the one at `odd_one`.
 fn call_with_many(odd_one: Int, replacement: Str) -> Program {
-  parameters = List.filled_by(300, i => "buffer{i}: write 8").join(", ")
+  parameters = List.filled_by(255, i => "buffer{i}: write 8").join(", ")
   pushes =
-    List.filled_by(300, i => if i == odd_one { "{replacement}\npusha a1" } else { "pusha a0" })
+    List.filled_by(255, i => if i == odd_one { "{replacement}\npusha a1" } else { "pusha a0" })
   rings.assemble("""
     stack outer ring 3 limit 2400
     stack inner ring 0 limit 2400
@@ -99,7 +99,7 @@ fn call_with_many(odd_one: Int, replacement: Str) -> Program {
 }
 
 test "every argument of a long list is checked" {
-  position = each(0, 3, 8, 64, 256, 299)
+  position = each(0, 3, 8, 64, 128, 254)
   expect ending_of(call_with_many(position, "lea a1, [a0 + 2392]")) == :halted(0)
   expect ending_of(call_with_many(position, "lea a1, [a0 + 2393]")) is :faulted(fault)
     and fault.reason == :argument_refused(position, :past_limit, access(:write, 0, 2393, 8, 3))
@@ -145,5 +145,6 @@ test "the assembler refuses a 256th" {
 test "no machine is made if the host adds a 256th" {
   var program = rings.assemble(adding_ends(255))
   program.gates[0].parameters.push(:number)
+  expect Machine(program) fails :too_many_parameters("add_ends")
   expect Machine(program) fails error and "{error}" == "gate add_ends has more than 255 parameters"
 }
