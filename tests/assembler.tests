@@ -1,5 +1,6 @@
 import rings { Gate, Location, Segment }
 import system
+import ./helpers { run }
 
 test "segments, labels and data are laid out in order" {
   program = rings.assemble("""
@@ -178,4 +179,35 @@ test "a segment's or a gate's number keeps its high byte" {
 test "a segment's number can't wrap around" {
   source = List.filled_by(65_537, i => "constants s{i} ring 0").join("\n")
   expect error_in(source) == "line 65537: there are too many segments"
+}
+
+fn needs_padding(line: Int, bytes: Str) -> Text {
+  "line {line}: this instruction needs {bytes} of padding before it, to start at a multiple of 8"
+}
+
+test "an instruction after text is refused until the text is padded" {
+  source = """
+    stack s3 ring 3 limit 0
+    start app
+    code app ring 3
+      jump go
+      bytes "hi"
+    go: mov r0, 7
+      halt r0
+      zeros 6
+    """
+
+  expect error_in(source) == needs_padding(6, "6 bytes")
+  expect run("jump go\nbytes \"hi\"\nzeros 6\ngo: mov r0, 7\nhalt r0") == :halted(7)
+}
+
+test "so is one that would be run as part of other bytes" {
+  expect error_in(
+    "start app\ncode app ring 3\nmov r0, 7\nbytes 1, 0\nadd r0, r0, 1\nhalt r0\nzeros 6"
+  ) == needs_padding(5, "6 bytes")
+}
+
+test "data and labels can be at any offset, and so can an instruction outside code" {
+  expect run("mov r0, 7\nbytes 1, 0\nrest: zeros 6") == :halted(7)
+  expect rings.assemble("constants c ring 3\nbytes 1\nhalt r0\nstart c").segments[0].limit == 9
 }
