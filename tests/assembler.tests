@@ -207,6 +207,12 @@ test "so is one that would be run as part of other bytes" {
   ) == needs_padding(5, "6 bytes")
 }
 
+test "the error says just how much padding is missing" {
+  missing = each(1..8)
+  expect error_in("code app ring 3\nzeros {each(8, 4096) - missing}\nret\nstart app")
+    == needs_padding(3, if missing == 1 { "1 byte" } else { "{missing} bytes" })
+}
+
 test "data and labels can be at any offset, and so can an instruction outside code" {
   expect run("mov r0, 7\nbytes 1, 0\nrest: zeros 6") == :halted(7)
   expect rings.assemble("constants c ring 3\nbytes 1\nhalt r0\nstart c").segments[0].limit == 9

@@ -42,6 +42,8 @@ fn asked_for(statements: [Statement], max_bytes: Size) -> Layout {
       segments.push((kind, []))
     } else if statement is not :label and segments.last() is some((:stack, _)) {
       return :refused(line)
+    } else if statement is :instruction and segments.last() is some((:code, bytes)) {
+      if bytes.size % 8 != 0 { return :refused(line) }
     }
 
     segments[segments.size - 1].1.append(bytes_of(statement))
@@ -60,16 +62,55 @@ fn bytes_of(statement: Statement) -> List<u8> {
   }
 }
 
-test "a stack has its declared limit, and any other segment has just the lines that follow it" (
-  statements: List<Statement>,
+// Adds the zeros that the assembler asks for, without which few long sources would get far.
+fn padded(statements: [Statement]) -> List<Statement> {
+  var mended = List<Statement>()
+  for statement in statements {
+    if padding_wanted(mended + [statement]) is some(count) {
+      mended.push(:zeros(u8(count)))
+      expect 0 < count < 8 and padding_wanted(mended + [statement]) is none
+    }
+
+    mended.push(statement)
+  }
+
+  mended
+}
+
+fn padding_wanted(statements: [Statement]) -> Int? {
+  _ = rings.assemble(source_of(statements)) catch error {
+    return (try error.problem.strip_prefix("this instruction needs ")).cut(' ').0.to_int()
+  }
+
+  none
+}
+
+test "each instruction that's put in a code segment is a word that the processor would decode" (
+  drawn: List<Statement>,
 ) {
+  statements = each(drawn, padded(drawn))
+  for i, statement in statements {
+    if statement is :instruction
+        and assembled(statements[..i + 1], system.default_decode_limit) is :segments(segments)
+        and segments.last() is some((:code, bytes)) {
+      expect bytes.chunks(8).last() == bytes_of(:instruction)[..]
+    }
+  }
+}
+
+test "a stack has its declared limit, and any other segment has just the lines that follow it" (
+  drawn: List<Statement>,
+) {
+  statements = each(drawn, padded(drawn))
   no_limit = system.default_decode_limit
   expect assembled(statements, no_limit) == asked_for(statements, no_limit)
 }
 
 test "a source is refused at the first line that takes its segments past max_bytes" (
-  statements: List<Statement>,
+  drawn: List<Statement>,
 ) {
+  statements = each(drawn, padded(drawn))
+
   // Each limit is tried at, and just under, the total up to some line.
   var total = 0
   for statement in statements {
