@@ -21,6 +21,7 @@ None.
 15. A host's write takes time for its own bytes, and not for the size of the segment.
 16. How deeply a less trusted ring has nested its calls never changes what a more trusted ring does once it's entered.
 17. No machine has a gate of more than 255 parameters.
+18. Every instruction that the assembler puts in a `code` segment starts at a multiple of 8.
 
 ## Other rules
 PROCESSOR.md defines the instructions, the checks, call depth, contained calls, a host's writes and the assembly language. Beyond that:
@@ -35,7 +36,7 @@ PROCESSOR.md defines the instructions, the checks, call depth, contained calls, 
 - A failure is counted against the gate of the call that failed, and not those of the calls that are dropped with it.
 - A `halt` that fails a call takes nothing from any budget, just as a fault doesn't.
 - A jump past the end of its segment succeeds, and the fault is reported at its destination.
-- The assembler doesn't pad code. An instruction that follows part of a word of `bytes` or `zeros` can't be run, and a jump to it is a `bad_instruction`.
+- A jump, branch or `call` to a label that isn't at a multiple of 8 assembles, and is a `bad_instruction` if it's run.
 - A gate call is one step, though it takes time for each parameter.
 - A gate's count of failures stops at 2^63 - 1, which would take centuries to reach.
 - Each contained call that's under way takes about 500 bytes for its caller's registers.

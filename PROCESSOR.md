@@ -103,6 +103,8 @@ A *value* is `Rc + k` with k signed, and is written `5`, `r1`, `r1 + 5` or `r1 -
 ## Assembly
 A line has one statement, and `;` starts a comment. Numbers are decimal, or hexadecimal after `0x`. A *location* is `segment.label`, or just `segment` for its start. A name can be used before it's defined.
 
+In a `code` segment, an instruction has to start at a multiple of 8. The assembler adds no padding, so it refuses one that wouldn't, and says how many bytes are missing. Put them before the instruction's label, if it has one. Data and labels may be at any offset, and so may an instruction in `constants` or `variables`.
+
 | Statement | What it does |
 |-|-|
 | `code kernel ring 0` | Begins a segment, whose limit is the size of what follows. So do `constants` and `variables` |

@@ -157,7 +157,7 @@ These hold for any program and any bytes, within the two limits under [Where the
 - When an instruction faults, unless it's an access, a gate call or a gate call's return, and which fault it reports, unless it's a gate call.
 - That a run changes nothing between its instructions, counts one step for each, and gives the same result however it's split up. Budgets rely on that count too.
 - That an outer ring's depth changes nothing else that an inner ring does. tests/depth.tests runs random programs beside twins that have first nested some calls.
-- The assembler, including `max_bytes` and its other refusals, which `BadProgram` is reported, and the wording of faults, failures and errors. The assembler and `describe` keep some run-time guards, which no proof covers.
+- The assembler, including `max_bytes`, its limit on parameters and that each instruction in `code` starts at a multiple of 8. Also which `BadProgram` is reported, and the wording of faults, failures and errors. The assembler and `describe` keep some run-time guards, which no proof covers.
 - That steps stay quick under many calls, which test/deepest.stet tries with 65,536. That repeated failures take no more memory was measured by hand.
 - That a write takes no time for the size of its segment, which test/writes.stet tries with a million writes to 100 MB.
 

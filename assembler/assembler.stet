@@ -80,6 +80,16 @@ fn Assembler.lay_out_instruction(edit self, mnemonic: Str, line: Line) -> Deferr
     else fail line.error("there's no instruction named {mnemonic}")
   location = @here(line)
   @append(line, [0; word_size])
+
+  // The processor decodes whole words, so it would never see an instruction that lay across two.
+  missing = Int(location.offset).round_up(word_size) - location.offset
+  if missing > 0 and @segments[location.segment].kind is :code {
+    bytes = missing.with_noun("byte", "bytes")
+    fail line.error(
+      "this instruction needs {bytes} of padding before it, to start at a multiple of {word_size}"
+    )
+  }
+
   :instruction(opcode, location)
 }
 

@@ -202,9 +202,8 @@ test "an instruction after text is refused until the text is padded" {
 }
 
 test "so is one that would be run as part of other bytes" {
-  expect error_in(
-    "start app\ncode app ring 3\nmov r0, 7\nbytes 1, 0\nadd r0, r0, 1\nhalt r0\nzeros 6"
-  ) == needs_padding(5, "6 bytes")
+  code = "mov r0, 7\nbytes 1, 0\nadd r0, r0, 1\nhalt r0\nzeros 6"
+  expect error_in("start app\ncode app ring 3\n{code}") == needs_padding(5, "6 bytes")
 }
 
 test "the error says just how much padding is missing" {

@@ -55,7 +55,7 @@ const runnable = "ret\nstack main ring 3 limit 8"
 test objection_to {
   runnable                                 => "none"
   "ret"                                    => "ring 3 has code but no stack"
-  "bytes 1\n{runnable}"                    => "the limit of app isn't a multiple of 8"
+  "ret\nbytes 1"                           => "the limit of app isn't a multiple of 8"
   "stack main ring 3 limit 8"              => "the program doesn't start at an instruction"
   "{runnable}\nstack spare ring 3 limit 8" => "ring 3 has more than one stack"
   "{runnable}\ngate g() at main callers 3" => "the entry of gate g isn't an instruction"
