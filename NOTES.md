@@ -37,7 +37,5 @@ PROCESSOR.md defines the instructions, the checks, call depth, contained calls, 
 - A `halt` that fails a call takes nothing from any budget, just as a fault doesn't.
 - A jump past the end of its segment succeeds, and the fault is reported at its destination.
 - A jump, branch or `call` to a label that isn't at a multiple of 8 assembles, and is a `bad_instruction` if it's run.
-- A gate call is one step, though it takes time for each parameter.
 - A gate's count of failures stops at 2^63 - 1, which would take centuries to reach.
-- Each contained call that's under way takes about 500 bytes for its caller's registers.
 - A machine reserves its segments' limits when it's made, a quarter more for tags, and a decoded copy of its code that's somewhat larger than the code.

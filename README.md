@@ -49,7 +49,8 @@ fault at app+16 in ring 3: argument 0: can't read 8 bytes at offset 0 of secret,
 Move `secret` to ring 3, and it prints `result: 42`.
 
 - `max_bytes` limits the total size of the segments. Without it there's no limit, and a few lines can ask for more memory than the host has.
-- A gate can have at most 255 parameters, since its call is one step. The assembler refuses one that has more, and `Machine.new` fails with the `BadProgram` `:too_many_parameters(name)`.
+- Calls aren't counted in `max_bytes`. Each of the four rings may have `max_call_depth` of them under way, and at the default of 65,536 they can take up to about 150 MB in one machine, as measured on x86-64 with every call contained. A machine keeps that memory until it's dropped. To lower it, set `program.max_call_depth` before `Machine.new`. Each unit of depth allows about 2.3 KB, so a depth of 1,000 keeps calls under 3 MB.
+- A gate can have at most 255 parameters, since its call is one step but takes time for each of them. The assembler refuses one that has more, and `Machine.new` fails with the `BadProgram` `:too_many_parameters(name)`.
 - A `Program` is plain data. You can edit one, or skip the assembler and build one from your own bytes.
 - `fault.reason` is a variant that you can match on.
 - Between runs, a machine shows its `ring()`, `location()`, `number(register)`, `address(register)` and `bytes(segment)`. `run(1)` takes a single step.
@@ -102,7 +103,7 @@ if program.find_gate("help") is some(gate)
 A failure has a `ring`, a `location` and a `cause`, which is `:faulted(reason)`, `:halted(result)` or `:out_of_steps`.
 
 ## Speed
-Code is decoded once, and each address register keeps its segment's base and limits with the rights folded in, so an ordinary access never looks at the segment table. On one x86-64 core, [bench/](bench/main.stet) takes about 2 ns an instruction, with or without memory accesses, and about 50 ns for a trip to ring 0 and back with a checked buffer. A budget makes that trip about a third slower, since the caller's registers are saved. A step takes no longer when many calls cover it.
+Code is decoded once, and each address register keeps its segment's base and limits with the rights folded in, so an ordinary access never looks at the segment table. On one x86-64 core, [bench/](bench/main.stet) takes about 2 ns an instruction, with or without memory accesses, and about 50 ns for a trip to ring 0 and back with a checked buffer. A budget makes that trip about a third slower, since the caller's registers are saved. A step takes no longer when many calls cover it. A call through a gate of 255 checked parameters takes about 3 µs.
 
 ## What's proved
 These hold for any program and any bytes, within the two limits under [Where the proofs stop](#where-the-proofs-stop). An address's *trust* is the least trusted ring that has held it, and gives its rights.
@@ -158,7 +159,7 @@ These hold for any program and any bytes, within the two limits under [Where the
 - That a run changes nothing between its instructions, counts one step for each, and gives the same result however it's split up. Budgets rely on that count too.
 - That an outer ring's depth changes nothing else that an inner ring does. tests/depth.tests runs random programs beside twins that have first nested some calls.
 - The assembler, including `max_bytes`, its limit on parameters and that each instruction in `code` starts at a multiple of 8. Also which `BadProgram` is reported, and the wording of faults, failures and errors. The assembler and `describe` keep some run-time guards, which no proof covers.
-- That steps stay quick under many calls, which test/deepest.stet tries with 65,536. That repeated failures take no more memory was measured by hand.
+- That steps stay quick under many calls, which test/deepest.stet tries with 65,536. That repeated failures take no more memory was measured by hand, and so was the memory of calls, which test/most_calls.stet fills.
 - That a write takes no time for the size of its segment, which test/writes.stet tries with a million writes to 100 MB.
 
 The first four are compared, step by step, with a plain model on 5,000 random programs, which reach every kind of fault, and on 3,000 more with budgets, whose calls fail in every way. In 2,000 runs, the host also makes random writes between the steps. The programs vary the order, number and `readers` of their segments, and have gates of up to seven parameters. tests/secrets.tests runs such programs beside twins with other secrets, and tests/attacks.tests has handwritten attacks.
