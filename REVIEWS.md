@@ -1,4 +1,5 @@
 # Reviews
+Each review describes the commit that it names. Findings 1, 2, 3 and 7 have since been dealt with: each ring has its own `max_call_depth`, a gate has at most 255 parameters, and README.md gives the memory that calls take. The assembler also now refuses an instruction that follows part of a word in code. Findings 4, 5 and 6 are still open.
 
 ## 2027-01-08, of 5bb46c4
 **No bug found.**
@@ -14,7 +15,7 @@ All of it ran through a host that imports the package, and isn't committed.
 ### For the owner to decide
 These follow the written rules, so they aren't counted as bugs, but each could hurt a user.
 
-1. **A contained helper can make a correct kernel fault, and so end the run.** All rings share `max_call_depth`. Here a helper recurses without end, and calls the kernel at each level:
+1. **A contained helper can make a correct kernel fault, and so end the run.** All rings then shared `max_call_depth`. Here a helper recurses without end, and calls the kernel at each level:
    ```text
    stack s0 ring 0 limit 256
    stack s2 ring 2 limit 256
