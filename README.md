@@ -155,7 +155,7 @@ These hold for any program and any bytes, within the two limits under [Where the
 ## What's only tested
 - The rest of the decoding, and what's shown by the methods that a host reads a machine with.
 - What arithmetic and `trust` compute, where jumps land, how far `sp` moves within a ring, and that an instruction leaves the other number registers alone.
-- When an instruction faults, unless it's an access, a gate call or a gate call's return, and which fault it reports, unless it's a gate call.
+- When an instruction faults, unless it's an access, a `call`, a gate call or a gate call's return, and which fault it reports, unless it's a `call` or a gate call.
 - That a run changes nothing between its instructions, counts one step for each, and gives the same result however it's split up. Budgets rely on that count too.
 - That an outer ring's depth changes nothing else that an inner ring does. tests/depth.tests runs random programs beside twins that have first nested some calls.
 - The assembler, including `max_bytes`, its limit on parameters and that each instruction in `code` starts at a multiple of 8. Also which `BadProgram` is reported, and the wording of faults, failures and errors. The assembler and `describe` keep some run-time guards, which no proof covers.
