@@ -1,6 +1,6 @@
 // Attempts to break the three rules in SPEC.md.
 import rings { Machine, Reason }
-import ./helpers { access, machine_for, reason_of, run, with_stacks }
+import ./helpers { access, program_for, reason_of, run }
 
 // Segments 5 to 8. The kernel trusts whatever it's given.
 const system = """
@@ -137,7 +137,7 @@ test "a copied argument has the caller's trust, even if it passed its check with
 // Returns why the program's gate call was refused, provided that it left the whole machine as it
 // was. The kernel's stack has room for just one word.
 fn clean_refusal(body: Str, max_call_depth: Size) -> Reason? {
-  var program = rings.assemble(with_stacks("addr a0, mine\nmov r1, 16\n{body}\nhalt r0\n{system}"))
+  var program = program_for("addr a0, mine\nmov r1, 16\n{body}\nhalt r0\n{system}")
   program.segments[0].limit = 8
   program.max_call_depth = max_call_depth
   var machine = Machine(program)

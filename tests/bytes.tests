@@ -1,20 +1,16 @@
 // Programs that are written out as bytes, which pins down the encoding.
 import rings { Fault, Location, Machine, Outcome, Program, Reason, Segment }
+import ./helpers { run_program }
 
-fn machine_for(instructions: [[u8; 8]]) -> Machine {
+fn raw_program(instructions: [[u8; 8]]) -> Program {
   contents = instructions.flat_map(instruction => instruction.list())
-  Machine(Program {
+  Program {
     segments: [
       Segment { name: "app", kind: :code, ring: 3, limit: u32(contents.size), contents },
       Segment { name: "app_stack", kind: :stack, ring: 3, limit: 64 },
     ],
     start: Location { segment: 0, offset: 0 },
-  })
-}
-
-fn outcome_of(instructions: [[u8; 8]]) -> Outcome {
-  var machine = machine_for(instructions)
-  machine.run(100)
+  }
 }
 
 fn fault_at(offset: u32, reason: Reason) -> Outcome {
@@ -30,10 +26,12 @@ const factorial: List<[u8; 8]> = [
   [0x01, 0, 0, 0, 0, 0, 0, 0],               // Halt with r0
 ]
 
-test "a program's bytes run to a result" { expect outcome_of(factorial) == :halted(120) }
+test "a program's bytes run to a result" {
+  expect run_program(raw_program(factorial)).outcome == :halted(120)
+}
 
 test "a run stops after its steps, and the next one carries on" {
-  var machine = machine_for(factorial)
+  var machine = Machine(raw_program(factorial))
   expect machine.run(0) == :out_of_steps and machine.location().offset == 0
   expect machine.run(3) == :out_of_steps and machine.number(0) == 5
   expect machine.run(14) == :out_of_steps and machine.location().offset == 40
@@ -50,16 +48,17 @@ test "bytes that mean nothing are a fault once they're reached" {
     [0x20, 0, 0, 0, 4, 0, 0, 0],   // A jump into the middle of an instruction
   )
 
-  expect outcome_of([factorial[0], bad]) == fault_at(8, :bad_instruction)
-  expect outcome_of([factorial[5], bad]) == :halted(0)
+  expect run_program(raw_program([factorial[0], bad])).outcome == fault_at(8, :bad_instruction)
+  expect run_program(raw_program([factorial[5], bad])).outcome == :halted(0)
 }
 
 test "code can't run or jump past its segment's limit" {
-  expect outcome_of([factorial[0]]) == fault_at(8, :past_end_of_code)
-  expect outcome_of([[0x20, 0, 0, 0, 0xf8, 0xff, 0xff, 0xff]])
+  expect run_program(raw_program([factorial[0]])).outcome == fault_at(8, :past_end_of_code)
+  expect run_program(raw_program([[0x20, 0, 0, 0, 0xf8, 0xff, 0xff, 0xff]])).outcome
     == fault_at(0xffff_fff8, :past_end_of_code)
 }
 
 test "dividing by zero is a fault" {
-  expect outcome_of([[each(0x13, 0x14), 0, 0, 0, 0, 0, 0, 0]]) == fault_at(0, :divide_by_zero)
+  expect run_program(raw_program([[each(0x13, 0x14), 0, 0, 0, 0, 0, 0, 0]])).outcome
+    == fault_at(0, :divide_by_zero)
 }

@@ -1,5 +1,6 @@
 // Calls through gates that have budgets.
-import rings { Address, Failure, Failures, Location, Machine, Outcome, Program, stack_register }
+import rings { Address, Failure, Failures, Location, Outcome, Program, stack_register }
+import ./helpers { Ran, run_program }
 
 // The program that each test starts from. `more` has any other declarations.
 data Source {
@@ -14,7 +15,6 @@ data Source {
 // The numbers of its segments.
 const s2 = 1
 const s3 = 2
-const state = 3
 const app = 4
 const helper = 5
 
@@ -38,32 +38,7 @@ fn Source.program(self) -> Program {
     """)
 }
 
-data Ran { program: Program, machine: Machine, outcome: Outcome }
-
-fn Source.run(self, steps: Size = 10_000) -> Ran {
-  program = @program()
-  var machine = Machine(program)
-  outcome = machine.run(steps)
-  Ran { program, machine, outcome }
-}
-
-// A line for each gate that has failures, with their count and the latest.
-fn Ran.failures(self) -> List<Text> {
-  var lines = List<Text>()
-  for gate in 0..@program.gates.size {
-    Failures { count, latest } = @machine.failures(gate) else panic("the gate exists")
-    expect (count == 0) == (latest is none)
-    if latest is some(failure) { lines.push("{count} {failure.describe(@program)}") }
-  }
-
-  lines
-}
-
-fn Ran.fault(self) -> Text? {
-  if @outcome is :faulted(fault) { fault.describe(@program) } else { none }
-}
-
-fn Ran.state(self) -> u64? { @machine.bytes(state)?.le64(0) }
+fn Source.run(self, steps: Size = 10_000) -> Ran { run_program(@program(), steps) }
 
 // All that a host can examine, apart from the failures.
 fn Ran.view(self) -> (u8, Location, List<Int>, List<Address>, List<List<u8>>) {
@@ -110,18 +85,18 @@ test "a host reads a failure as data" {
 
 test "without a budget, that fault ends the run" {
   ran = Source { helper: crashing, g_ending: "" }.run()
-  expect ran.fault() == "fault at helper+16 in ring 2: division by zero" and ran.failures() == []
+  expect ran.ending() == "fault at helper+16 in ring 2: division by zero" and ran.failures() == []
 }
 
 test "a halt fails the call, and memory keeps what the helper wrote" {
   ran = Source { helper: "addr a0, state\nstore64 r1, [a0]\nhalt r1" }.run()
-  expect ran.outcome == :halted(2) and ran.state() == 5
+  expect ran.outcome == :halted(2) and ran.words() == [5]
   expect ran.failures() == ["1 call through g failed: halted at helper+16 in ring 2 with result 5"]
 }
 
 test "a call doesn't cover a more trusted ring" {
   ran = Source { helper: "enter k\nret", kernel: "div r1, r1, 0" }.run()
-  expect ran.fault() == "fault at kernel+0 in ring 0: division by zero" and ran.failures() == []
+  expect ran.ending() == "fault at kernel+0 in ring 0: division by zero" and ran.failures() == []
   expect Source { helper: "enter k\nret", kernel: "halt r1" }.run().outcome == :halted(5)
 }
 
@@ -135,7 +110,7 @@ test "a refused gate call in covered code is recorded before anything changes" {
 
 test "the refusal of a contained call is its caller's own fault" {
   ran = Source { helper: "enter k\nret", app: "mov r1, 5\nenter g\nhalt r15" }.run()
-  expect ran.fault() == "fault at app+8 in ring 3: the stack has fewer words than the gate takes"
+  expect ran.ending() == "fault at app+8 in ring 3: the stack has fewer words than the gate takes"
   expect ran.failures() == []
 }
 
@@ -217,7 +192,7 @@ test "a more trusted ring takes nothing from a budget, and isn't cut short" {
   expect source.run().outcome == :halted(0) and source.run().failures() == []
 
   ran = Source { ..source, g_ending: "budget 1" }.run()
-  expect ran.outcome == :halted(3) and ran.state() == 5
+  expect ran.outcome == :halted(3) and ran.words() == [5]
   expect ran.failures() == ["1 call through g failed: out of steps at helper+8 in ring 2"]
 }
 

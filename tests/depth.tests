@@ -1,33 +1,9 @@
 // Each ring has the whole of `max_call_depth` to itself.
 import random
-import rings { Failures, Machine, Program }
+import rings { Machine, Program }
 import ./generator { max_steps, random_program, under_calls }
-import ./helpers { with_stacks }
+import ./helpers { Report, program_for, report_on, run_program }
 import ./secrets { look_alike }
-
-fn program_for(body: Str) -> Program { rings.assemble(with_stacks(body)) }
-
-// How a run ends, the words of its `variables`, and a line for each gate that has failures.
-data Report { ending: Text, words: List<u64> = [], failures: List<Text> = [] }
-
-fn report_on(program: Program) -> Report {
-  var machine = Machine(program)
-  outcome = machine.run(1_000_000)
-  ending = if outcome is :faulted(fault) { fault.describe(program) } else { "{outcome}" }
-  var report = Report { ending }
-  for number, segment in program.segments {
-    if segment.kind is :variables and machine.bytes(number) is some(bytes) {
-      report.words.append(bytes.chunks(8).map(word => word.load_le64(0)))
-    }
-  }
-
-  for gate in 0..program.gates.size {
-    Failures { count, latest } = machine.failures(gate) else panic("the gate exists")
-    if latest is some(failure) { report.failures.push("{count} {failure.describe(program)}") }
-  }
-
-  report
-}
 
 fn too_deep(place: Str, depth: Int) -> Text {
   "fault at {place}: calls would nest deeper than the max_call_depth of {depth}"
@@ -102,9 +78,8 @@ test "a gate call counts against the ring that makes it, and not the one that it
   (depth, place, count) =
     each((2, "kernel+8 in ring 0", 3), (1, "app+8 in ring 3", 0), (0, "app+0 in ring 3", 0))
   program.max_call_depth = depth
-  var machine = Machine(program)
-  expect machine.run(99) is :faulted(fault) and fault.describe(program) == too_deep(place, depth)
-  expect machine.number(0) == count
+  ran = run_program(program, 99)
+  expect ran.ending() == too_deep(place, depth) and ran.machine.number(0) == count
 }
 
 test "dropped calls no longer count, and a helper in its caller's ring shares that ring's depth" {

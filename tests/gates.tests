@@ -1,5 +1,5 @@
-import rings { Address, Location, Machine, Outcome, Program, Segment, stack_register }
-import ./helpers { access, machine_for, run, with_stacks }
+import rings { Address, Location, Machine, Program, Segment, stack_register }
+import ./helpers { access, machine_for, program_for, run, run_program }
 
 test "a gate call switches ring and stack and copies the arguments, and its return drops them" {
   var machine = machine_for("""
@@ -59,7 +59,7 @@ test "an address keeps every bit of its segment and offset, in memory and throug
   (segment, offset): (u16, u32) =
     each((256, 0x1_0000), (0x8000, 0x8000_0000), (0xffff, 0xffff_ffff))
   bytes = concat([segment.le_bytes(), offset.le_bytes()]).map(byte => "{byte}").join(", ")
-  var program = rings.assemble(with_stacks("""
+  var program = program_for("""
       bytes 0x3a, 0, {bytes}  ; addr a0
       pusha a0
       loada a1, [sp]
@@ -70,7 +70,7 @@ test "an address keeps every bit of its segment and offset, in memory and throug
       load64 r0, [sp]
       popa a2
       ret
-    """))
+    """)
 
   program.segments.grow_to(65_536, Segment { name: "", kind: :variables, ring: 3, limit: 0 })
   program.segments[segment].limit = offset
@@ -100,16 +100,11 @@ fn call_with_many(odd_one: Int, replacement: Str) -> Program {
 
 test "every argument of a long list is checked" {
   position = each(0, 3, 8, 64, 128, 254)
-  expect ending_of(call_with_many(position, "lea a1, [a0 + 2392]")) == :halted(0)
-  expect ending_of(call_with_many(position, "lea a1, [a0 + 2393]")) is :faulted(fault)
+  expect run_program(call_with_many(position, "lea a1, [a0 + 2392]")).outcome == :halted(0)
+  expect run_program(call_with_many(position, "lea a1, [a0 + 2393]")).outcome is :faulted(fault)
     and fault.reason == :argument_refused(position, :past_limit, access(:write, 0, 2393, 8, 3))
-  expect ending_of(call_with_many(position, "addr a1, inner")) is :faulted(fault)
+  expect run_program(call_with_many(position, "addr a1, inner")).outcome is :faulted(fault)
     and fault.reason == :argument_refused(position, :too_little_trust, access(:write, 1, 0, 8, 3))
-}
-
-fn ending_of(program: Program) -> Outcome {
-  var machine = Machine(program)
-  machine.run(1000)
 }
 
 // Pushes the numbers from 1 to `count`, and has the kernel add the first to the last.
@@ -134,7 +129,7 @@ fn adding_ends(count: Int) -> Text {
 }
 
 test "a gate can have 255 parameters" {
-  expect ending_of(rings.assemble(adding_ends(255))) == :halted(256)
+  expect run_program(rings.assemble(adding_ends(255))).outcome == :halted(256)
 }
 
 test "the assembler refuses a 256th" {

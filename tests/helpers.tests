@@ -1,4 +1,5 @@
-import rings { Access, Machine, Mode, Outcome, Reason, Refusal, Ring }
+// What the tests share: making a program from a few lines, running it, and reading the machine.
+import rings { Access, Failures, Machine, Mode, Outcome, Program, Reason, Refusal, Ring }
 
 pub const stacks = """
   stack stack0 ring 0 limit 64
@@ -9,14 +10,13 @@ pub const stacks = """
 
 // Makes a program that starts at `body`, in ring 3. Each ring's stack is the segment with its own
 // number, the body is segment 4, and any segments that the body declares follow it.
-pub fn with_stacks(body: Str) -> Text { "{stacks}\nstart app\ncode app ring 3\n{body}" }
-
-pub fn machine_for(body: Str) -> Machine { Machine(rings.assemble(with_stacks(body))) }
-
-pub fn run(body: Str) -> Outcome {
-  var machine = machine_for(body)
-  machine.run(10_000)
+pub fn program_for(body: Str) -> Program {
+  rings.assemble("{stacks}\nstart app\ncode app ring 3\n{body}")
 }
+
+pub fn machine_for(body: Str) -> Machine { Machine(program_for(body)) }
+
+pub fn run(body: Str) -> Outcome { run_program(program_for(body)).outcome }
 
 pub fn reason_of(body: Str) -> Reason? {
   if run(body) is :faulted(fault) { fault.reason } else { none }
@@ -28,4 +28,51 @@ pub fn refusal_of(body: Str) -> Refusal? {
 
 pub fn access(mode: Mode, segment: u16, offset: Int, size: Int, trust: Ring) -> Access {
   Access { mode, segment, offset, size, trust }
+}
+
+// A program, its machine after one run, and how that ended.
+pub data Ran { program: Program, machine: Machine, outcome: Outcome }
+
+pub fn run_program(program: Program, steps: Size = 10_000) -> Ran {
+  var machine = Machine(program)
+  outcome = machine.run(steps)
+  Ran { program, machine, outcome }
+}
+
+// The outcome in words, such as "halted(0)" or a fault's description.
+pub fn Ran.ending(self) -> Text {
+  if @outcome is :faulted(fault) { fault.describe(@program) } else { "{@outcome}" }
+}
+
+// The words of every `variables` segment, in order.
+pub fn Ran.words(self) -> List<u64> {
+  var words = List<u64>()
+  for number, segment in @program.segments {
+    if segment.kind is :variables and @machine.bytes(number) is some(bytes) {
+      words.append(bytes.chunks(8).map(word => word.load_le64(0)))
+    }
+  }
+
+  words
+}
+
+// A line for each gate that has failures, with their count and the latest.
+pub fn Ran.failures(self) -> List<Text> {
+  var lines = List<Text>()
+  for gate in 0..@program.gates.size {
+    Failures { count, latest } = @machine.failures(gate) else panic("the gate exists")
+    expect (count == 0) == (latest is none)
+    if latest is some(failure) { lines.push("{count} {failure.describe(@program)}") }
+  }
+
+  lines
+}
+
+// All three of those, for a test to compare at once.
+pub data Report { ending: Text, words: List<u64> = [], failures: List<Text> = [] }
+
+// The run is long enough to use up the default `max_call_depth`.
+pub fn report_on(program: Program) -> Report {
+  ran = run_program(program, 1_000_000)
+  Report { ending: ran.ending(), words: ran.words(), failures: ran.failures() }
 }

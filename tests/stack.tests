@@ -1,5 +1,5 @@
 import rings { Address, Machine }
-import ./helpers { machine_for, reason_of, refusal_of, run, with_stacks }
+import ./helpers { machine_for, program_for, reason_of, refusal_of, run }
 
 test "a stack holds numbers and addresses, last in and first out" {
   var machine = machine_for("""
@@ -44,7 +44,7 @@ const sum_to_five = """
   """
 
 test "calls nest as deep as the program allows" {
-  var program = rings.assemble(with_stacks(sum_to_five))
+  var program = program_for(sum_to_five)
   program.max_call_depth = 6
   var machine = Machine(program)
   expect machine.run(99) == :halted(15)

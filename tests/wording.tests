@@ -1,9 +1,9 @@
 // What a host is told of each fault, and of a program that no machine can be made from.
 import rings { Fault, Location, Machine, Reason }
-import ./helpers { access, with_stacks }
+import ./helpers { access, program_for }
 
 fn described(reason: Reason) -> Text {
-  program = rings.assemble(with_stacks("ret\ngate print() at app callers 3"))
+  program = program_for("ret\ngate print() at app callers 3")
   fault = Fault { reason, ring: 3, location: Location { segment: 4, offset: 16 } }
   fault.describe(program).trim_prefix("fault at app+16 in ring 3: ")
 }
