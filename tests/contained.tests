@@ -1,6 +1,6 @@
 // Calls through gates that have budgets.
 import rings { Address, Failure, Failures, Location, Outcome, Program, stack_register }
-import ./helpers { Ran, run_program }
+import ./helpers { Ran, View, run_program }
 
 // The program that each test starts from. `more` has any other declarations.
 data Source {
@@ -40,16 +40,8 @@ fn Source.program(self) -> Program {
 
 fn Source.run(self, steps: Size = 10_000) -> Ran { run_program(@program(), steps) }
 
-// All that a host can examine, apart from the failures.
-fn Ran.view(self) -> (u8, Location, List<Int>, List<Address>, List<List<u8>>) {
-  (
-    @machine.ring(),
-    @machine.location(),
-    List.filled_by(17, i => @machine.number(u8(i))),
-    List.filled_by(9, i => @machine.address(u8(i))),
-    List.filled_by(@program.segments.size, i => copy (@machine.bytes(i) else panic("it exists"))),
-  )
-}
+// All that a host can see, apart from the failures.
+fn Ran.state(self) -> View { View { ..@view(), failures: [] } }
 
 test "a contained call that returns passes its registers back, with 0 in r15" {
   source = Source { helper: "mov r15, 9\nmov r1, 6\nret", g_ending: "budget 3" }
@@ -102,7 +94,7 @@ test "a call doesn't cover a more trusted ring" {
 
 test "a refused gate call in covered code is recorded before anything changes" {
   source = Source { helper: "enter k\nret", k_ending: "callers 1" }
-  expect source.run(4).view() == source.run(3).view() and source.run(3).failures() == []
+  expect source.run(4).state() == source.run(3).state() and source.run(3).failures() == []
   expect source.run(4).failures()
     == ["1 call through g failed: fault at helper+0 in ring 2: gate k is closed to this ring"]
   expect source.run().outcome == :halted(1)
@@ -164,12 +156,12 @@ test "a failure takes two steps, and a host can look between them" {
   expect stepped.machine.location() == Location { segment: helper, offset: 0 }
   expect stepped.machine.ring() == 2 and stepped.failures() == []
 
-  before = stepped.view()
+  before = stepped.state()
   expect stepped.machine.run(0) == :out_of_steps and stepped.failures() == []
-  expect stepped.machine.run(1) == :out_of_steps and stepped.view() == before
+  expect stepped.machine.run(1) == :out_of_steps and stepped.state() == before
   expect stepped.failures() == ["1 call through g failed: out of steps at helper+0 in ring 2"]
 
-  expect stepped.machine.run(0) == :out_of_steps and stepped.view() == before
+  expect stepped.machine.run(0) == :out_of_steps and stepped.state() == before
   expect stepped.machine.run(1) == :out_of_steps and stepped.machine.ring() == 3
   expect stepped.machine.location() == Location { segment: app, offset: 24 }
   expect stepped.machine.run(1) == :halted(3)

@@ -2,8 +2,7 @@
 import random
 import rings { Machine, Program }
 import ./generator { max_steps, random_program, under_calls }
-import ./helpers { Report, program_for, report_on, run_program }
-import ./secrets { look_alike }
+import ./helpers { Report, program_for, report_on, run_program, view_of }
 
 fn too_deep(place: Str, depth: Int) -> Text {
   "fault at {place}: calls would nest deeper than the max_call_depth of {depth}"
@@ -112,13 +111,13 @@ fn compare_with_nested(seed: u64, has_budgets: Bool) -> Bool {
   count = rng.between(1, program.max_call_depth - 1)
   nested = under_calls(edit rng, program, count)
   var machine = Machine(Program { ..nested, start: program.start }), twin = Machine(nested)
-  expect twin.run(count) == :out_of_steps and look_alike(machine, twin, nested, 0)
+  expect twin.run(count) == :out_of_steps and view_of(twin, nested) == view_of(machine, nested)
 
   outermost = machine.ring()
   for _ in 0..max_steps {
     is_inner = machine.ring() < outermost
     outcome = machine.run(1)
-    is_same = twin.run(1) == outcome and look_alike(machine, twin, nested, 0)
+    is_same = twin.run(1) == outcome and view_of(twin, nested) == view_of(machine, nested)
     expect is_same or not is_inner
     if not is_same or outcome is not :out_of_steps {
       return is_inner and outcome is :faulted(fault) and fault.reason is :calls_too_deep

@@ -1,5 +1,7 @@
 // What the tests share: making a program from a few lines, running it, and reading the machine.
-import rings { Access, Failures, Machine, Mode, Outcome, Program, Reason, Refusal, Ring }
+import rings {
+  Access, Address, Failures, Location, Machine, Mode, Outcome, Program, Reason, Refusal, Ring,
+}
 
 pub const stacks = """
   stack stack0 ring 0 limit 64
@@ -30,6 +32,32 @@ pub fn access(mode: Mode, segment: u16, offset: Int, size: Int, trust: Ring) -> 
   Access { mode, segment, offset, size, trust }
 }
 
+// All that a host can see of a machine.
+pub data View {
+  ring: Ring,
+  location: Location,
+  numbers: List<Int>,
+  addresses: List<Address>,
+  // These have an item for each segment, and for each gate.
+  bytes: List<List<u8>>,
+  failures: List<Failures>,
+}
+
+pub fn view_of(machine: Machine, program: Program) -> View {
+  View {
+    ring: machine.ring(),
+    location: machine.location(),
+    numbers: List.filled_by(17, i => machine.number(u8(i))),
+    addresses: List.filled_by(9, i => machine.address(u8(i))),
+    bytes: List.filled_by(program.segments.size, i => {
+      copy (machine.bytes(i) else panic("the segment exists"))
+    }),
+    failures: List.filled_by(program.gates.size, i => {
+      machine.failures(i) else panic("the gate exists")
+    }),
+  }
+}
+
 // A program, its machine after one run, and how that ended.
 pub data Ran { program: Program, machine: Machine, outcome: Outcome }
 
@@ -38,6 +66,8 @@ pub fn run_program(program: Program, steps: Size = 10_000) -> Ran {
   outcome = machine.run(steps)
   Ran { program, machine, outcome }
 }
+
+pub fn Ran.view(self) -> View { view_of(@machine, @program) }
 
 // The outcome in words, such as "halted(0)" or a fault's description.
 pub fn Ran.ending(self) -> Text {
@@ -59,8 +89,7 @@ pub fn Ran.words(self) -> List<u64> {
 // A line for each gate that has failures, with their count and the latest.
 pub fn Ran.failures(self) -> List<Text> {
   var lines = List<Text>()
-  for gate in 0..@program.gates.size {
-    Failures { count, latest } = @machine.failures(gate) else panic("the gate exists")
+  for Failures { count, latest } in @view().failures {
     expect (count == 0) == (latest is none)
     if latest is some(failure) { lines.push("{count} {failure.describe(@program)}") }
   }

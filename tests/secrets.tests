@@ -3,6 +3,7 @@
 import random
 import rings { Machine, Program, Ring, Segment }
 import ./generator { max_steps, random_program }
+import ./helpers { View, view_of }
 
 fn is_hidden(segment: Segment, ring: Ring) -> Bool {
   ring > segment.ring and ring > segment.readers
@@ -17,14 +18,14 @@ fn with_other_secrets(program: Program, ring: Ring, seed: u64) -> Program {
   twin
 }
 
-pub fn look_alike(a: Machine, b: Machine, program: Program, ring: Ring) -> Bool {
-  a.location() == b.location()
-    and (every i in 0..17 { a.number(u8(i)) == b.number(u8(i)) })
-    and (every i in 0..9 { a.address(u8(i)) == b.address(u8(i)) })
-    and (every i in 0..program.gates.size { a.failures(i) == b.failures(i) })
-    and every i, segment in program.segments {
-      is_hidden(segment, ring) or a.bytes(i) == b.bytes(i)
-    }
+// What a host can see, without the segments that are hidden from this ring.
+fn view_from(ring: Ring, machine: Machine, program: Program) -> View {
+  var view = view_of(machine, program)
+  for i, segment in program.segments {
+    if is_hidden(segment, ring) { view.bytes[i].clear() }
+  }
+
+  view
 }
 
 // Steps both until a more trusted ring is reached. Returns whether they ended by trying to read a
@@ -36,7 +37,7 @@ fn compare_twins(seed: u64, ring: Ring, has_budgets: Bool) -> Bool {
     if machine.ring() < ring { break }
     outcome = machine.run(1)
     expect twin.run(1) == outcome
-    expect look_alike(machine, twin, program, ring)
+    expect view_from(ring, twin, program) == view_from(ring, machine, program)
     if outcome is :out_of_steps { continue }
     return outcome is :faulted(fault)
       and fault.reason is :refused(:too_little_trust, access)
