@@ -1,16 +1,19 @@
 // Runs random programs on the processor and on the model, and compares them after every step.
 import random
-import rings { Failure, Fault, Machine, Outcome, Program }
+import rings { Failure, Fault, Machine, Outcome }
 import ./generator { Write, max_steps, random_program, random_write }
+import ./helpers { View, run_program, view_of }
 import ./model { Model }
 
-fn agree(machine: Machine, model: Model) -> Bool {
-  machine.location() == model.at
-    and machine.ring() == model.ring()
-    and (every i in 0..17 { machine.number(u8(i)) == model.numbers[i] })
-    and (every i in 0..9 { machine.address(u8(i)) == model.addresses[i] })
-    and (every i in 0..model.program.gates.size { machine.failures(i) == model.failures(i) })
-    and every i, bytes in model.bytes { machine.bytes(i) == bytes[..] }
+fn expect_agreement(machine: Machine, model: Model) {
+  expect view_of(machine, model.program) == View {
+    ring: model.ring(),
+    location: model.at,
+    numbers: model.numbers.list(),
+    addresses: model.addresses.list(),
+    bytes: model.bytes,
+    failures: List.filled_by(model.program.gates.size, gate => model.failures(gate)),
+  }
 }
 
 // What the runs have reached, which shows whether the generator still makes the hard cases.
@@ -26,6 +29,9 @@ type Seen {
   // Why contained calls failed, and what was unusual about those failures.
   causes: Set<Text> = Set(),
   hard_failures: Set<Text> = Set(),
+  // Why the host's writes were refused, and what was unusual about those that were made.
+  write_refusals: Set<Text> = Set(),
+  hard_writes: Set<Text> = Set(),
 }
 
 // Notes what the model did in a step that began in `ring`, and ran `instruction` without a fault.
@@ -87,32 +93,75 @@ fn name_of(outcome: Outcome) -> Text {
   }
 }
 
-fn compare_runs(program: Program, edit seen: Seen) {
-  var machine = Machine(program), model = Model(program), outcome = Outcome.out_of_steps
-  expect agree(machine, model)
-  for _ in 0..max_steps {
-    (ring, at, was_failing) = (model.ring(), model.at, model.failed is not none)
-    outcome = machine.run(1)
-    expected = model.step()
-    expect outcome == expected
-    expect agree(machine, model)
-    if outcome is not :out_of_steps { break }
-    if model.failed is some(position) {
-      seen.add_failure(position, model)
-    } else if not was_failing {
-      seen.add_step(ring, model.bytes[at.segment][at.offset..at.offset + 8], model)
-    }
+// Takes the same step in both, and notes what it did.
+fn compare_step(edit machine: Machine, edit model: Model, edit seen: Seen) -> Outcome {
+  (ring, at, was_failing) = (model.ring(), model.at, model.failed is not none)
+  outcome = machine.run(1)
+  expected = model.step()
+  expect outcome == expected
+  expect_agreement(machine, model)
+  if model.failed is some(position) {
+    seen.add_failure(position, model)
+  } else if outcome is :out_of_steps and not was_failing {
+    seen.add_step(ring, model.bytes[at.segment][at.offset..at.offset + 8], model)
   }
 
-  var unpaused = Machine(program)
-  expect unpaused.run(max_steps) == outcome
-  expect unpaused == machine
+  outcome
+}
+
+// Makes the same write to both, and notes why it was refused or what was unusual about it.
+fn compare_write(edit machine: Machine, edit model: Model, write: Write, edit seen: Seen) {
+  Write { segment, offset, bytes } = write
+  (before, addresses) = (copy machine, model.stored.size)
+  model.write(segment, offset, bytes) catch expected {
+    expect machine.write(segment, offset, bytes) fails refusal and refusal == expected
+    expect machine == before
+    seen.write_refusals.add(expected.name)
+    return
+  }
+
+  machine.write(segment, offset, bytes)
+  if bytes.is_empty() { return }
+  if model.stored.size < addresses { seen.hard_writes.add("over an address") }
+  if model.program.segments[segment].ring < model.ring() {
+    seen.hard_writes.add("in an inner ring")
+  }
+
+  if not model.covering().is_empty() { seen.hard_writes.add("in a contained call") }
+  if model.failed is not none { seen.hard_writes.add("during a failure") }
+}
+
+// A run goes on until ten tries have faulted. With `has_writes`, the host writes now and then, and
+// always after a fault.
+fn compare_runs(seed: u64, edit seen: Seen, has_budgets: Bool, has_writes: Bool = false) {
+  program = random_program(seed, has_budgets)
+  var machine = Machine(program), model = Model(program), rng = random.new(~seed)
+  var outcome = Outcome.out_of_steps, faults = 0
+  expect_agreement(machine, model)
+  for _ in 0..max_steps {
+    had_faulted = outcome is :faulted(_)
+    if has_writes and (had_faulted or rng.chance(0.2)) {
+      write = random_write(edit rng, model)
+      compare_write(edit machine, edit model, write, edit seen)
+      expect_agreement(machine, model)
+    }
+
+    outcome = compare_step(edit machine, edit model, edit seen)
+    if had_faulted and outcome is :out_of_steps { seen.hard_writes.add("mending a fault") }
+    if outcome is :faulted(_) { faults += 1 }
+    if outcome is :halted(_) or faults == 10 { break }
+  }
+
   seen.add_ending(outcome)
+  if not has_writes {
+    unpaused = run_program(program, max_steps)
+    expect unpaused.outcome == outcome and unpaused.machine == machine
+  }
 }
 
 test "the processor agrees with the model" (seed: u64) {
   var seen = Seen {}
-  compare_runs(random_program(seed, has_budgets: each(false, true)), edit seen)
+  compare_runs(seed, edit seen, has_budgets: each(false, true))
 }
 
 test "a run with budgets leaves the same machine however it's split up" (seed: u64, runs: [u8; 9]) {
@@ -129,9 +178,7 @@ test "a run with budgets leaves the same machine however it's split up" (seed: u
 test "they agree on programs that reach every ending, and cross between every two rings" {
   set_time_limit(120s)
   var seen = Seen {}
-  for seed in 0..5000 {
-    compare_runs(random_program(u64(seed), has_budgets: false), edit seen)
-  }
+  for seed in 0..5000 { compare_runs(u64(seed), edit seen, has_budgets: false) }
 
   expect seen.crossings.size == 12
 
@@ -146,69 +193,27 @@ test "they agree on programs that reach every ending, and cross between every tw
 test "they agree on programs whose contained calls fail in every way" {
   set_time_limit(120s)
   var seen = Seen {}
-  for seed in 0..3000 {
-    compare_runs(random_program(u64(seed), has_budgets: true), edit seen)
-  }
+  for seed in 0..3000 { compare_runs(u64(seed), edit seen, has_budgets: true) }
 
   // That's each way that a run can end, apart from `nothing_to_return_to`.
   expect seen.causes.size == 24
   expect seen.hard_failures.size == 6
 }
 
-// Makes the same write to both, and notes why it was refused or what was unusual about it.
-fn compare_write(edit machine: Machine, edit model: Model, write: Write, edit seen: Set<Text>) {
-  Write { segment, offset, bytes } = write
-  (before, addresses) = (copy machine, model.stored.size)
-  model.write(segment, offset, bytes) catch expected {
-    expect machine.write(segment, offset, bytes) fails refusal and refusal == expected
-    expect machine == before
-    seen.add(expected.name)
-    return
-  }
-
-  machine.write(segment, offset, bytes)
-  if bytes.is_empty() { return }
-  if model.stored.size < addresses { seen.add("over an address") }
-  if model.program.segments[segment].ring < model.ring() { seen.add("in an inner ring") }
-  if not model.covering().is_empty() { seen.add("in a contained call") }
-  if model.failed is not none { seen.add("during a failure") }
-}
-
-// The host writes now and then, and always after a fault, until ten tries have faulted.
-fn compare_runs_with_writes(seed: u64, has_budgets: Bool, edit seen: Set<Text>) {
-  program = random_program(seed, has_budgets)
-  var machine = Machine(program), model = Model(program), rng = random.new(~seed)
-  var faults = 0, has_faulted = false
-  for _ in 0..max_steps {
-    if has_faulted or rng.chance(0.2) {
-      write = random_write(edit rng, model)
-      compare_write(edit machine, edit model, write, edit seen)
-      expect agree(machine, model)
-    }
-
-    outcome = machine.run(1)
-    expected = model.step()
-    expect outcome == expected
-    expect agree(machine, model)
-    if has_faulted and outcome is :out_of_steps { seen.add("mending a fault") }
-    has_faulted = outcome is :faulted(_)
-    if has_faulted { faults += 1 }
-    if outcome is :halted(_) or faults == 10 { break }
-  }
-}
-
 test "the processor agrees with the model when the host writes between steps" (seed: u64) {
-  var seen = Set<Text>()
-  compare_runs_with_writes(seed, has_budgets: each(false, true), edit seen)
+  var seen = Seen {}
+  compare_runs(seed, edit seen, has_budgets: each(false, true), has_writes: true)
 }
 
 test "they agree on writes that are refused in every way, or made at awkward times" {
   set_time_limit(120s)
-  var seen = Set<Text>()
+  var seen = Seen {}
   for seed in 0..2000 {
-    compare_runs_with_writes(u64(seed), has_budgets: seed % 2 == 0, edit seen)
+    compare_runs(u64(seed), edit seen, has_budgets: seed % 2 == 0, has_writes: true)
   }
 
-  // The 3 refusals, the 4 cases that `compare_write` notes, and a fault that a write mends.
-  expect seen.size == 8
+  expect seen.write_refusals.size == 3
+
+  // The 4 cases that `compare_write` notes, and a fault that a write mends.
+  expect seen.hard_writes.size == 5
 }
