@@ -76,20 +76,21 @@ test "a budget fits in 32 unsigned bits, and is written last" {
     == "expected `callers`, but found `budget 5 callers 3`"
 }
 
-// Declares a gate that nothing enters. Its last parameter is the length of all the others.
-fn with_parameters(count: Int) -> Text {
-  buffers = List.filled_by(count - 1, i => "buffer{i}: read size, ").join("")
-  "start app\ngate g({buffers}size) at app callers 3\ncode app ring 3"
+// Declares a gate that nothing enters. Its last parameter is `size`, and `kind` follows the name of
+// each of the others.
+fn with_parameters(count: Int, kind: Str) -> Text {
+  others = List.filled_by(count - 1, i => "other{i}{kind}, ").join("")
+  "start app\ngate g({others}size) at app callers 3\ncode app ring 3"
 }
 
 test "a length can be the last of a gate's 255 parameters" {
-  expect rings.assemble(with_parameters(255)).gates[0].parameters[253]
+  expect rings.assemble(with_parameters(255, ": read size")).gates[0].parameters[253]
     == :address(:read, :argument(254))
 }
 
 // A search through the names for each length would run far past a test's time limit.
 test "a gate with more is refused quickly, however many it has" {
-  expect error_in(with_parameters(each(256, 200_001)))
+  expect error_in(with_parameters(each(256, 200_001), each("", ": read size")))
     == "line 2: a gate can have at most 255 parameters"
 }
 

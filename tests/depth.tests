@@ -8,6 +8,28 @@ fn too_deep(place: Str, depth: Int) -> Text {
   "fault at {place}: calls would nest deeper than the max_call_depth of {depth}"
 }
 
+const sum_to_five = """
+    mov r1, 5
+    call sum
+    halt r0
+  sum:
+    beq r1, zero, done
+    push r1
+    sub r1, r1, 1
+    call sum
+    pop r1
+    add r0, r0, r1
+  done:
+    ret
+  """
+
+test "calls nest as deep as the program allows" {
+  program = program_for(sum_to_five)
+  expect run_program(Program { ..program, max_call_depth: 6 }, 99).outcome == :halted(15)
+  expect run_program(Program { ..program, max_call_depth: 5 }, 99).ending()
+    == too_deep("app+48 in ring 3", 5)
+}
+
 test "a helper that recurses without end fails, and the kernel that it calls doesn't" {
   program = program_for("""
       enter help

@@ -79,14 +79,17 @@ test "an address keeps every bit of its segment and offset, in memory and throug
   expect machine.address(each(0, 1, 2)) == Address { segment, offset, trust: 3 }
 }
 
+// A stack of this size has just enough room for the longest list of arguments.
+const full_stack = 255 * 8
+
 // Passes 255 buffers to the kernel. Each is the app's own, apart from the one at `odd_one`.
 fn call_with_many(odd_one: Int, replacement: Str) -> Program {
   parameters = List.filled_by(255, i => "buffer{i}: write 8").join(", ")
   pushes =
     List.filled_by(255, i => if i == odd_one { "{replacement}\npusha a1" } else { "pusha a0" })
   rings.assemble("""
-    stack outer ring 3 limit 2400
-    stack inner ring 0 limit 2400
+    stack outer ring 3 limit {full_stack}
+    stack inner ring 0 limit {full_stack}
     start app
     code app ring 3
       addr a0, outer
@@ -100,20 +103,21 @@ fn call_with_many(odd_one: Int, replacement: Str) -> Program {
 
 test "every argument of a long list is checked" {
   position = each(0, 3, 8, 64, 128, 254)
-  expect run_program(call_with_many(position, "lea a1, [a0 + 2392]")).outcome == :halted(0)
-  expect run_program(call_with_many(position, "lea a1, [a0 + 2393]")).outcome is :faulted(fault)
-    and fault.reason == :argument_refused(position, :past_limit, access(:write, 0, 2393, 8, 3))
-  expect run_program(call_with_many(position, "addr a1, inner")).outcome is :faulted(fault)
-    and fault.reason == :argument_refused(position, :too_little_trust, access(:write, 1, 0, 8, 3))
+  (fits, overhangs) = (full_stack - 8, full_stack - 7)
+  expect run_program(call_with_many(position, "lea a1, [a0 + {fits}]")).outcome == :halted(0)
+  expect run_program(call_with_many(position, "lea a1, [a0 + {overhangs}]")).reason()
+    == :argument_refused(position, :past_limit, access(:write, 0, overhangs, 8, 3))
+  expect run_program(call_with_many(position, "addr a1, inner")).reason()
+    == :argument_refused(position, :too_little_trust, access(:write, 1, 0, 8, 3))
 }
 
-// Pushes the numbers from 1 to `count`, and has the kernel add the first to the last.
-fn adding_ends(count: Int) -> Text {
-  parameters = List.filled_by(count, i => "n{i}").join(", ")
-  pushes = List.filled_by(count, i => "mov r1, {i + 1}\npush r1").join("\n")
-  """
-    stack outer ring 3 limit 2040
-    stack inner ring 0 limit 2040
+// Pushes the numbers from 1 to 255, and has the kernel add the first to the last.
+fn adding_ends() -> Program {
+  parameters = List.filled_by(255, i => "n{i}").join(", ")
+  pushes = List.filled_by(255, i => "mov r1, {i + 1}\npush r1").join("\n")
+  rings.assemble("""
+    stack outer ring 3 limit {full_stack}
+    stack inner ring 0 limit {full_stack}
     gate add_ends({parameters}) at kernel callers 3
     start app
     code app ring 3
@@ -121,24 +125,17 @@ fn adding_ends(count: Int) -> Text {
       enter add_ends
       halt r0
     code kernel ring 0
-      load64 r0, [sp + 2032]
+      load64 r0, [sp + {full_stack - 8}]
       load64 r1, [sp]
       add r0, r0, r1
       ret
-    """
+    """)
 }
 
-test "a gate can have 255 parameters" {
-  expect run_program(rings.assemble(adding_ends(255))).outcome == :halted(256)
-}
-
-test "the assembler refuses a 256th" {
-  expect rings.assemble(adding_ends(256)) fails error
-    and "{error}" == "line 3: a gate can have at most 255 parameters"
-}
+test "a gate can have 255 parameters" { expect run_program(adding_ends()).outcome == :halted(256) }
 
 test "no machine is made if the host adds a 256th" {
-  var program = rings.assemble(adding_ends(255))
+  var program = adding_ends()
   program.gates[0].parameters.push(:number)
   expect Machine(program) fails :too_many_parameters("add_ends")
   expect Machine(program) fails error and "{error}" == "gate add_ends has more than 255 parameters"

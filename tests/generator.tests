@@ -6,8 +6,10 @@ import ./model { Model, field_limits }
 pub const max_steps = 200
 
 const gate_count = 8
-const max_parameters = 7
 const sp = 8
+
+// The processor allows 255 parameters, but a long list would seldom be fair or fit a random stack.
+const most_parameters_drawn = 7
 
 // A segment that's only there to give the others higher numbers.
 const filler = Segment { name: "filler", kind: :constants, ring: 0, limit: 0 }
@@ -74,7 +76,7 @@ fn random_entry(edit rng: Rng, segments: [Segment], code: [u16]) -> Location {
 }
 
 fn random_parameters(edit rng: Rng) -> List<Parameter> {
-  count = rng.below(if rng.chance(0.5) { 3 } else { max_parameters + 1 })
+  count = rng.below(if rng.chance(0.5) { 3 } else { most_parameters_drawn + 1 })
   is_number = List.filled_by(count, _ => rng.chance(0.4))
   numbers = List.filled_by(count, i => i).filter(i => is_number[i])
   List.filled_by(count, i => {

@@ -20,9 +20,7 @@ pub fn machine_for(body: Str) -> Machine { Machine(program_for(body)) }
 
 pub fn run(body: Str) -> Outcome { run_program(program_for(body)).outcome }
 
-pub fn reason_of(body: Str) -> Reason? {
-  if run(body) is :faulted(fault) { fault.reason } else { none }
-}
+pub fn reason_of(body: Str) -> Reason? { run_program(program_for(body)).reason() }
 
 pub fn refusal_of(body: Str) -> Refusal? {
   if reason_of(body) is some(:refused(refusal, _)) { refusal } else { none }
@@ -68,6 +66,10 @@ pub fn run_program(program: Program, steps: Size = 10_000) -> Ran {
 }
 
 pub fn Ran.view(self) -> View { view_of(@machine, @program) }
+
+pub fn Ran.reason(self) -> Reason? {
+  if @outcome is :faulted(fault) { fault.reason } else { none }
+}
 
 // The outcome in words, such as "halted(0)" or a fault's description.
 pub fn Ran.ending(self) -> Text {
