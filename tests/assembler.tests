@@ -1,6 +1,6 @@
 import rings { Gate, Location, Segment }
 import system
-import ./helpers { run }
+import ./helpers { program_for, run, run_program }
 
 test "segments, labels and data are laid out in order" {
   program = rings.assemble("""
@@ -213,7 +213,19 @@ test "the error says just how much padding is missing" {
     == needs_padding(3, if missing == 1 { "1 byte" } else { "{missing} bytes" })
 }
 
+test "an instruction that has no room is refused for that, and not for its padding" {
+  source = "start app\ncode app ring 3\nbytes 1\nhalt r0"
+  expect error_within(source, 8) == "line 4: the segments would take more than the max_bytes of 8"
+  expect error_within(source, 9) == needs_padding(4, "7 bytes")
+}
+
 test "data and labels can be at any offset, and so can an instruction outside code" {
   expect run("mov r0, 7\nbytes 1, 0\nrest: zeros 6") == :halted(7)
   expect rings.assemble("constants c ring 3\nbytes 1\nhalt r0\nstart c").segments[0].limit == 9
+}
+
+test "going to a label that isn't at a multiple of 8 assembles, but isn't an instruction" {
+  going = each("jump odd", "call odd", "bne zero, zero, odd")
+  expect run_program(program_for("{going}\nhalt zero\nbytes 0\nodd: zeros 7")).ending()
+    == "fault at app+0 in ring 3: these bytes aren't an instruction"
 }

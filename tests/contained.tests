@@ -1,6 +1,6 @@
 // Calls through gates that have budgets.
 import rings { Address, Failure, Failures, Location, Outcome, Program, stack_register }
-import ./helpers { Ran, View, run_program }
+import ./helpers { Ran, Report, View, program_for, report_on, run_program }
 
 // The program that each test starts from. `more` has any other declarations.
 data Source {
@@ -84,6 +84,23 @@ test "a halt fails the call, and memory keeps what the helper wrote" {
   ran = Source { helper: "addr a0, state\nstore64 r1, [a0]\nhalt r1" }.run()
   expect ran.outcome == :halted(2) and ran.words() == [5]
   expect ran.failures() == ["1 call through g failed: halted at helper+16 in ring 2 with result 5"]
+}
+
+test "a failure doesn't undo what a helper in another ring wrote to its caller's stack" {
+  program = program_for("""
+      mov r1, 42
+      push r1
+      enter help
+      pop r0
+      halt r0
+    gate help() at helper callers 3 budget 10
+    code helper ring 2
+      store64 zero, [a0 - 8]
+      div r1, r1, 0
+    """)
+
+  failure = "1 call through help failed: fault at helper+8 in ring 2: division by zero"
+  expect report_on(program) == Report { ending: "halted(0)", failures: [failure] }
 }
 
 test "a call doesn't cover a more trusted ring" {
@@ -217,6 +234,35 @@ test "a step is taken from every budget that covers it, and the oldest that's us
     == (:halted(3), 5, ["1 call through g failed: out of steps at helper+16 in ring 2", inner])
   expect with_inner_budget(each(9, 10, 0xffff_ffff))
     == (:halted(3), 5, ["1 call through g failed: out of steps at other+0 in ring 2"])
+}
+
+// A helper in ring 2 has a service move 10 between two balances.
+fn with_service_in(ring: Int) -> Program {
+  program_for("""
+      enter help
+      halt r15
+    variables balances ring 2
+      words 0, 100
+    gate help() at helper callers 3 budget 5
+    gate move() at service callers 2 budget 100
+    code helper ring 2
+      enter move
+      ret
+    code service ring {ring}
+      addr a0, balances
+      mov r1, 10
+      mov r2, 90
+      store64 r1, [a0]
+      store64 r2, [a0 + 8]
+      ret
+    """)
+}
+
+test "a helper's budget can stop a service halfway, but only in the helper's own ring" {
+  failure = "1 call through help failed: out of steps at service+32 in ring 2"
+  expect report_on(with_service_in(2))
+    == Report { ending: "halted(3)", words: [10, 100], failures: [failure] }
+  expect report_on(with_service_in(1)) == Report { ending: "halted(0)", words: [10, 90] }
 }
 
 test "each call has the gate's whole budget" {

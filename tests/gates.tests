@@ -79,6 +79,52 @@ test "an address keeps every bit of its segment and offset, in memory and throug
   expect machine.address(each(0, 1, 2)) == Address { segment, offset, trust: 3 }
 }
 
+// The app passes one of its two bytes to be read, and the kernel writes at this offset from it.
+fn writing_at(offset: Int) -> Program {
+  program_for("""
+      addr a0, mine
+      pusha a0
+      enter look
+      load8 r0, [a0 + 1]
+      halt r0
+    variables mine ring 3
+      bytes 1, 2
+    gate look(byte: read 1) at kernel callers 3
+    code kernel ring 0
+      popa a1
+      mov r1, 9
+      store8 r1, [a1 + {offset}]
+      ret
+    """)
+}
+
+test "a receiver is held to its caller's rights, and not to a parameter's mode and length" {
+  expect run_program(writing_at(1)).outcome == :halted(9)
+  expect run_program(writing_at(2)).ending()
+    == "fault at kernel+16 in ring 0: can't write 1 byte at offset 2 of mine, "
+      + "as that's outside the segment"
+}
+
+test "an inner stack still has what an earlier call left there" {
+  expect run("""
+      mov r1, 42
+      push r1
+      enter give
+      enter dig
+      halt r0
+    gate give(n) at kernel.give callers 3
+    gate dig() at kernel.dig callers 3
+    code kernel ring 0
+    give:
+      ret
+    dig:
+      reserve 8
+      pop r0
+      ret
+    """)
+    == :halted(42)
+}
+
 // A stack of this size has just enough room for the longest list of arguments.
 const full_stack = 255 * 8
 

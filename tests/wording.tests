@@ -1,5 +1,5 @@
 // What a host is told of each fault, and of a program that no machine can be made from.
-import rings { Fault, Location, Machine, Reason }
+import rings { Fault, Location, Machine, Reason, Segment }
 import ./helpers { access, program_for }
 
 fn described(reason: Reason) -> Text {
@@ -60,4 +60,27 @@ test objection_to {
   "{runnable}\nstack spare ring 3 limit 8" => "ring 3 has more than one stack"
   "{runnable}\ngate g() at main callers 3" => "the entry of gate g isn't an instruction"
   "{runnable}\ngate g(a: read a) at app callers 3" => "gate g takes a length from something other than a number parameter"
+}
+
+test "a program that the host has edited is refused for the first thing that's wrong with it" {
+  var program = program_for("""
+      addr a0, mine
+      pusha a0
+      enter look
+      load8 r0, [a0 + 1]
+      halt r0
+    variables mine ring 3
+      bytes 1, 2
+    gate look(byte: read 1) at kernel callers 3
+    code kernel ring 0
+      popa a1
+      mov r1, 9
+      store8 r1, [a1 + 1]
+      ret
+    """)
+
+  program.segments[5].limit = 1
+  expect Machine(program) fails error and "{error}" == "the contents of mine go past its limit"
+  program.segments.grow_to(65_537, Segment { name: "", kind: :variables, ring: 3, limit: 0 })
+  expect Machine(program) fails error and "{error}" == "a program can have at most 65536 segments"
 }

@@ -144,6 +144,31 @@ test "the host can't alter an address that's about to be passed" {
   expect machine.run(1000) is :faulted(fault) and fault.reason == :expected_address(0)
 }
 
+test "a gate checks a length that's written before its enter, but not one that's written after" {
+  var early = machine_for("""
+      pusha sp
+      push zero
+      enter measure
+      halt r0
+    gate measure(text: read size, size) at kernel callers 3
+    code kernel ring 0
+      pop r0
+      ret
+    """)
+
+  // Each ring's stack is the segment with its own number.
+  var late = copy early
+  expect late.run(3) == :out_of_steps
+  late.write(0, 48, [255])
+  expect late.run(1000) == :halted(255)
+
+  expect early.run(2) == :out_of_steps
+  early.write(3, 48, [255])
+  expect early.run(1000) is :faulted(fault)
+    and fault.location == Location { segment: 4, offset: 16 }
+    and fault.reason == :argument_refused(0, :past_limit, access(:read, 3, 64, 255, 3))
+}
+
 test "a word stops being an address exactly if one of its bytes is written" {
   (offset, size, word) = (each(0..=24), each(0, 1, 2, 8, 9, 17), each(0..3))
   var machine = machine_for("""
