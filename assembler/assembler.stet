@@ -65,7 +65,7 @@ fn Assembler.lay_out_statement(edit self, word: Str, edit line: Line) -> Deferre
     }
     "bytes" => @append_items(edit line, read_bytes)
     "words" => @append_items(edit line, read_word)
-    "zeros" => @append_zeros(line, line.unsigned())
+    "zeros" => @make_room(line, line.unsigned())
     else => {
       kind = Kind.from_name(word) else return @lay_out_instruction(word, line)
       @begin_segment(kind, edit line)
@@ -79,18 +79,23 @@ fn Assembler.lay_out_instruction(edit self, mnemonic: Str, line: Line) -> Deferr
   opcode = Opcode.all.first_where(each => each.mnemonic == mnemonic)
     else fail line.error("there's no instruction named {mnemonic}")
   location = @here(line)
-  @append(line, [0; word_size])
 
-  // The processor decodes whole words, so it would never see an instruction that lay across two.
-  missing = Int(location.offset).round_up(word_size) - location.offset
-  if missing > 0 and @segments[location.segment].kind is :code {
+  // The order of these two decides which error is reported. A lack of room comes first, since
+  // padding wouldn't mend it.
+  @append(line, [0; word_size])
+  if @segments[location.segment].kind is :code { check_alignment(line, location.offset) }
+  :instruction(opcode, location)
+}
+
+// The processor decodes whole words, so it would never see an instruction that lay across two.
+fn check_alignment(line: Line, offset: u32) {
+  missing = Int(offset).round_up(word_size) - offset
+  if missing > 0 {
     bytes = missing.with_noun("byte", "bytes")
     fail line.error(
       "this instruction needs {bytes} of padding before it, to start at a multiple of {word_size}"
     )
   }
-
-  :instruction(opcode, location)
 }
 
 fn Assembler.complete(edit self, deferred: Deferred, edit line: Line) {
@@ -141,20 +146,23 @@ fn Assembler.raise_limit(edit self, line: Line, count: Size) {
   @total_bytes += count
 }
 
-// Zeros at the end of a segment only raise its limit, so they take no room in the program.
-fn Assembler.append_zeros(edit self, line: Line, count: Size) {
-  // After a stack, the line was meant for another segment, and would change the declared limit.
-  segment = @segments[@here(line).segment]
+// Makes room for code or data at the end of the current segment. It holds zeros until it's filled,
+// and zeros at the end of a segment take no memory in the program.
+fn Assembler.make_room(edit self, line: Line, count: Size) {
+  check_can_hold_contents(line, @segments[@here(line).segment])
+  @raise_limit(line, count)
+}
+
+// Code or data after a stack was meant for another segment, and would change the declared limit.
+fn check_can_hold_contents(line: Line, segment: Segment) {
   if segment.kind is :stack {
     fail line.error("this would go in the stack {segment.name}, which can't hold code or data")
   }
-
-  @raise_limit(line, count)
 }
 
 fn Assembler.append(edit self, line: Line, bytes: [u8]) {
   end = @here(line)
-  @append_zeros(line, bytes.size)
+  @make_room(line, bytes.size)
   edit contents = @segments[end.segment].contents
   contents.grow_to(end.offset, 0)
   contents.extend(bytes)
