@@ -144,14 +144,10 @@ inline fn Core.execute(edit self, instruction: Instruction, context: Context) ->
     }
   }
 
-  // No address gains trust.
-  claim if succeeds { keeps_trust(instruction, old self, self) }
-  claim every register: AddressSource {
-    address_target(instruction) == register or @trust(register) == (old self).trust(register)
-  }
-
-  // What's loaded is what's in memory, and an address keeps its segment and offset as it moves.
+  // What's loaded is what's in memory.
   claim if succeeds { moves_numbers(instruction, old self, self) }
+
+  // An address keeps its segment and offset as it moves, and gains no trust.
   claim if succeeds { moves_addresses(instruction, context.ring, old self, self) }
   claim every register in 0..stack_register {
     address_target(instruction) == u8(register) or @pointers[register] == (old @pointers)[register]
@@ -347,24 +343,6 @@ spec fn Core.access_of(self, instruction: Instruction) -> Access? {
   }
 }
 
-// Whether an address that the instruction moves is trusted no more than it was.
-spec fn keeps_trust(instruction: Instruction, before: Core, after: Core) -> Bool {
-  stack = before.pointers[stack_register]
-  match instruction {
-    :move_address(op) => after.trust(op.register) == before.trust(op.base)
-    :store_address(op) =>
-      after.memory.tag(before.pointers[op.base], before.offset_of(op)) == before.trust(op.register)
-    :push_address(source) => after.memory.tag(stack, after.top()) == before.trust(source)
-    :load_address(op) => {
-      stored = before.memory.tag(before.pointers[op.base], before.offset_of(op)) else return false
-      after.trust(op.register) >= max(stored, before.trust(op.base))
-    }
-    :pop_address(target) =>
-      before.memory.tag(stack, before.top()) is some(stored) and after.trust(target) >= stored
-    else => true
-  }
-}
-
 // Whether a number that's loaded or stored is the same in its register as in the bytes that the
 // instruction uses. A number that's stored is never taken for an address.
 spec fn moves_numbers(instruction: Instruction, before: Core, after: Core) -> Bool {
@@ -395,6 +373,7 @@ spec fn moves_addresses(instruction: Instruction, ring: Ring, before: Core, afte
       == Address { segment, offset, trust: ring }
     :move_address(op) => after.address(op.register).segment == before.address(op.base).segment
       and after.address(op.register).offset == before.offset_of(op)
+      and after.address(op.register).trust == before.address(op.base).trust
     :store_address(op) => after.memory.address_in(
       (before.pointers[op.base].base + before.offset_of(op)) / word_size
     ) == before.address(op.register)
@@ -434,5 +413,3 @@ spec fn address_target(instruction: Instruction) -> u8? {
     else => none
   }
 }
-
-spec fn Core.trust(self, register: u8) -> Ring { @pointers[register].address.trust }

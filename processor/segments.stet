@@ -22,8 +22,6 @@ pub spec fn Descriptor.allows(self, mode: Mode, trust: Ring) -> Bool {
   }
 }
 
-pub spec fn Descriptor.holds(self, at: Int) -> Bool { @base <= at < @base + @limit }
-
 pub spec fn permits(descriptors: [Descriptor], access: Access) -> Bool {
   entry = descriptors.get(access.segment) else return false
   is_inside = 0 <= access.offset and 0 <= access.size and access.offset + access.size <= entry.limit
