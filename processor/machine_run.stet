@@ -1,0 +1,310 @@
+// The run loop, from a whole run down to the core.
+
+part of machine
+
+pub type Outcome = halted(Int) | faulted(Fault) | out_of_steps
+
+// Takes at most `max_steps` steps. An instruction is one, and a contained call's failure is two.
+// After `:out_of_steps`, another run carries on from there. The machine stays at an instruction
+// whose halt or fault ends the run, so another run tries it again.
+pub fn Machine.run(edit self, max_steps: Size) -> Outcome {
+  claim terminates
+  claim never panics
+
+  // Covered code never ends the run.
+  claim if result is not :out_of_steps { not @is_covered() }
+
+  // The rules for a gate call, as a host sees them when it takes one step at a time.
+  claim if max_steps == 1 and (old self).next_instruction() is some(:enter(number)) {
+    if (old self).may_enter(number) {
+      result is :out_of_steps and @location() == @gates[number].entry
+    } else if (old self).is_covered() {
+      result is :out_of_steps and @has_recorded_refusal(old self, number)
+    } else {
+      result is :faulted(fault)
+        and (old self).gate_fault(number) == fault.reason
+        and fault.ring == @ring()
+        and fault.location == @location()
+        and self == old self
+    }
+  }
+
+  claim if max_steps == 1 and @ring() < (old self).ring() {
+    @holds_only_rights_of((old self).ring())
+  }
+
+  claim if max_steps == 1 and @ring() < (old self).ring() {
+    (old self).next_instruction() is some(:enter(_))
+  }
+
+  claim if max_steps == 1 and (old self).returning_to() is some(caller) {
+    result is :out_of_steps and @has_resumed(caller)
+  }
+
+  // It's `run_stage`, repeated. That lets a proof compare two runs.
+  spec whole = (old self).after_running(max_steps)
+
+  claim whole is some(finish) and finish.machine == self and finish.outcome == result
+
+  var steps_left = max_steps
+  loop {
+    decreases steps_left
+    invariant @after_running(steps_left) == whole
+    invariant steps_left <= max_steps and (steps_left < max_steps or self == old self)
+    invariant if max_steps == 1 and steps_left == 0 {
+      if (old self).next_instruction() is some(:enter(number)) {
+        if (old self).may_enter(number) {
+          @location() == @gates[number].entry
+        } else {
+          (old self).is_covered() and @has_recorded_refusal(old self, number)
+        }
+      } else {
+        @ring() >= (old self).ring()
+      }
+    }
+
+    invariant if max_steps == 1 and @ring() < (old self).ring() {
+      @holds_only_rights_of((old self).ring())
+    }
+
+    invariant if max_steps == 1 and steps_left == 0 and (old self).returning_to() is some(caller) {
+      @has_resumed(caller)
+    }
+
+    if @run_stage(edit steps_left) is some(outcome) { return outcome }
+  }
+}
+
+// Takes one of a failure's two steps, or runs some of a segment. Returns none if the run goes on.
+fn Machine.run_stage(edit self, edit steps_left: Size) -> Outcome? {
+  claim never panics
+  claim steps_left <= old steps_left and (result is not none or steps_left < old steps_left)
+  claim if old steps_left == 0 { result == :out_of_steps and self == old self }
+
+  // Only `run_segment` goes inward, and it keeps its rules for a gate call and a return.
+  claim if @ring() < (old self).ring() {
+    @has_entered_from(old self) and @holds_only_rights_of((old self).ring())
+  }
+
+  claim if old steps_left == 1 and @ring() < (old self).ring() {
+    (old self).next_instruction() is some(:enter(_))
+  }
+
+  claim if old steps_left > 0 and (old self).next_instruction() is some(:enter(number)) {
+    if (old self).may_enter(number) {
+      result is none and @location() == @gates[number].entry
+    } else if (old self).is_covered() {
+      result is none and @has_recorded_refusal(old self, number)
+    } else {
+      result is some(:faulted(fault))
+        and (old self).gate_fault(number) == fault.reason
+        and fault.ring == @ring()
+        and fault.location == @location()
+        and self == old self
+    }
+  }
+
+  claim if old steps_left > 0 and (old self).returning_to() is some(caller) {
+    result is none and @has_resumed(caller)
+  }
+
+  // Covered code never ends the run.
+  claim if old steps_left > 0 and result is not none {
+    not (old self).is_covered() and not @is_covered()
+  }
+
+  claim if old steps_left > 0 { result != :out_of_steps }
+
+  // Nor does it outlast a budget. Each instruction is charged to every call that covers it and to
+  // no other, and a failure's two steps are free.
+  claim if old steps_left > 0 {
+    is_failure = old @failing is not none or @failing is not none
+    @has_charged(old self, old steps_left - steps_left - Int(is_failure))
+  }
+
+  // A call through a gate that has a budget is contained, and no other is.
+  claim @tracks_new_call(old self)
+
+  // The oldest call whose budget is used up fails, before the instruction is tried.
+  claim if old steps_left > 0 and old @failing is none and not (old self).is_ready() {
+    @failing is some(failing)
+      and (old @contained).is_oldest_used_up(failing.position, @ring())
+      and @has_recorded(old self, failing.position, :out_of_steps)
+      and steps_left == old steps_left - 1
+  }
+
+  // Otherwise it adds nothing to `run_segment`, but that a fault or a halt fails the newest call.
+  claim if old steps_left > 0 and (old self).is_ready() {
+    (old self).after_segment(old steps_left) is some(stage) and match stage.outcome {
+      some(:faulted(fault)) if @is_covered() =>
+        @has_recorded(stage.machine, @contained.calls.size - 1, :faulted(fault.reason))
+      some(:halted(number)) if @is_covered() =>
+        @has_recorded(stage.machine, @contained.calls.size - 1, :halted(number))
+      else => self == stage.machine
+        and steps_left == stage.steps_left
+        and result == (if stage.outcome is some(:out_of_steps) { none } else { stage.outcome })
+        and @failing is none
+        and @failures_by_gate == old @failures_by_gate
+    }
+  }
+
+  // The step after that always drops the call.
+  claim if old steps_left > 0 and old @failing is some(failing) {
+    @has_dropped(old self, failing) and steps_left == old steps_left - 1
+  }
+
+  if steps_left == 0 { return :out_of_steps }
+  if @failing is some(failing) {
+    @drop_failed_call(failing)
+  } else if @contained.tightest(@ring()) is some(call) and @contained.budget_left(call) == 0 {
+    @record_failure(call, :out_of_steps)
+  } else {
+    ending = @run_segment(edit steps_left) catch reason {
+      Outcome.faulted(Fault { reason, ring: @ring(), location: @location() })
+    }
+
+    cause: Cause = match try ending {
+      :faulted(fault) => :faulted(fault.reason)
+      :halted(number) => :halted(number)
+      // The next stage finds whether it was the run's steps that were used up, or a budget.
+      :out_of_steps => return none
+    }
+
+    position = @contained.newest(@ring()) else return ending
+    @record_failure(position, cause)
+  }
+
+  steps_left -= 1
+  none
+}
+
+// Runs up to and including the next gate call or its return. Returns none if the run goes on.
+// This and `leave` are inline because calling them made a trip through a gate a tenth slower.
+inline fn Machine.run_segment(edit self, edit steps_left: Size) -> Outcome? fails Reason {
+  proved require @is_ready()
+  claim never panics
+
+  // Each instruction is charged to every call that covers it, and to no other.
+  claim @has_charged(old self, old steps_left - steps_left)
+  claim @tracks_new_call(old self) and @failures_by_gate == old @failures_by_gate
+
+  // It takes a step unless it stops at once, and always leaves one for a halt or a fault.
+  claim steps_left <= old steps_left and @failing is none
+  claim if fails or result is some(:halted(_)) {
+    steps_left > 0 and @ring() == (old self).ring()
+  } else {
+    old steps_left == 0 or steps_left < old steps_left
+  }
+
+  // Less trusted code enters an inner ring only at the entry of the gate that its `enter` names,
+  // and only if that's open to it.
+  claim if @ring() < (old self).ring() { @has_entered_from(old self) }
+
+  // A fair gate call is made, and any other is a fault that changes nothing.
+  claim if old steps_left > 0 and (old self).next_instruction() is some(:enter(number)) {
+    if (old self).may_enter(number) {
+      succeeds and result is none and @location() == @gates[number].entry
+    } else {
+      fails reason and (old self).gate_fault(number) == reason and self == old self
+    }
+  }
+
+  // What goes inward has no more than the caller's rights.
+  claim if @ring() < (old self).ring() { @holds_only_rights_of((old self).ring()) }
+
+  // A gate call's `ret` always goes back to its caller.
+  claim if old steps_left > 0 and (old self).returning_to() is some(caller) {
+    succeeds and result is none and @has_resumed(caller)
+  }
+
+  claim if old steps_left == 0 { succeeds and result == :out_of_steps and self == old self }
+  claim if old steps_left == 1 and @ring() < (old self).ring() {
+    (old self).next_instruction() is some(:enter(_))
+  }
+
+  // It adds nothing to what the core, `enter` and `leave` do, so their claims hold for a whole run.
+  claim (old self).after_core(old steps_left) is some(stop) and match stop.ending {
+    :goes_on => self == stop.machine and succeeds and result == :out_of_steps
+    :faulted(expected) => self == stop.machine and fails reason and reason == expected
+    :exited(:halt(number)) => self == stop.machine and succeeds and result == :halted(number)
+    :exited(exit) => {
+      call = if exit is :enter(number) {
+        stop.machine.after_entering(number)
+      } else {
+        stop.machine.after_leaving()
+      }
+
+      (succeeds and result is none and call == Call { machine: self, reason: none })
+        or (fails reason and call == Call { machine: self, reason })
+    }
+  }
+
+  match @run_core(edit steps_left) {
+    none => return :out_of_steps
+    some(:halt(number)) => return :halted(number)
+    some(:enter(gate)) => @enter(gate)
+    some(:leave) => @leave()
+  }
+
+  steps_left -= 1
+  none
+}
+
+// The core knows nothing of budgets. It's given no more steps than they have, and charged
+// afterward.
+inline fn Machine.run_core(edit self, edit steps_left: Size) -> Exit? fails Reason {
+  // A `call` is refused exactly when its own ring has no depth left.
+  claim if old steps_left == 1 and (old self).next_instruction() is some(:call(_)) {
+    if (old self).own_calls() < @max_call_depth { succeeds } else { fails :calls_too_deep }
+  }
+
+  claim if fails :calls_too_deep { @own_calls() >= @max_call_depth }
+
+  ring = @ring()
+  allowed = @steps_allowed(steps_left)
+  context = Context {
+    descriptors: @descriptors,
+    ring,
+    outer_returns: @callers.last()?.returns else 0,
+    max_returns: @max_returns(),
+  }
+
+  var unused: Size = allowed
+  exit = @core.run(@code[@segment], context, edit unused) catch reason {
+    @contained.charge(ring, allowed - unused)
+    steps_left -= allowed - unused
+    fail reason
+  }
+
+  @contained.charge(ring, allowed - unused)
+  steps_left -= allowed - unused
+  exit
+}
+
+inline fn Machine.steps_allowed(self, steps_left: Size) -> Size {
+  call = @contained.tightest(@ring()) else return steps_left
+  min(steps_left, @contained.budget_left(call))
+}
+
+// The rest of this file defines terms for the machine's claims.
+
+spec fn Machine.is_covered(self) -> Bool { @contained.covers(@ring()) }
+
+// Whether the next step tries an instruction, as no call has failed or run out of its budget.
+spec fn Machine.is_ready(self) -> Bool { @failing is none and @contained.can_pay(@ring(), 1) }
+
+spec fn Machine.next_instruction(self) -> Instruction? {
+  if @is_ready() { @code[@segment].get(@core.next) } else { none }
+}
+
+// Whether every call that covered these steps could pay for them. Those that are still under way
+// have done so, and nothing else about any of them has changed.
+spec fn Machine.has_charged(self, before: Machine, steps: Int) -> Bool {
+  before.contained.can_pay(before.ring(), steps) and every i, call in before.contained.calls {
+    if call.depth < @callers.size {
+      cost = if call.ring == before.ring() { steps } else { 0 }
+      @contained.calls.get(i) == call
+        and @contained.left_for(call) == before.contained.left_for(call) - cost
+    }
+  }
+}
