@@ -11,8 +11,8 @@ pub data Contained {
   gate: u32,
   // The ring of its entry, which is the one that it covers.
   ring: Ring,
-  // How many gate calls were under way before it.
-  depth: Size,
+  // Its position among all the gate calls that are under way, contained or not.
+  gate_call: Size,
   // What its ring's clock will say when its budget is used up.
   deadline: Size,
   // The position of the call whose budget will run out first, among this one and the older ones
@@ -32,7 +32,7 @@ pub type Containment {
 }
   claim every j, later in @calls {
     every i in 0..j {
-      @calls[i].ring >= later.ring and @calls[i].depth < later.depth
+      @calls[i].ring >= later.ring and @calls[i].gate_call < later.gate_call
     }
   }
 
@@ -140,8 +140,15 @@ pub fn Containment.charge(edit self, ring: Ring, steps: Size) {
 }
 
 // Starts a call whose entry is in `ring`, with the registers that its caller has in `core`.
-pub fn Containment.begin(edit self, gate: u32, ring: Ring, budget: u32, depth: Size, core: Core) {
-  proved require @stops_at(ring) and every call in @calls { call.depth < depth }
+pub fn Containment.begin(
+  edit self,
+  gate: u32,
+  ring: Ring,
+  budget: u32,
+  gate_call: Size,
+  core: Core,
+) {
+  proved require @stops_at(ring) and every call in @calls { call.gate_call < gate_call }
   claim never panics
   claim every call in old @calls { @left_for(call) == (old self).left_for(call) }
   claim @calls.last() is some(call) and @calls == old @calls + [call] and @left_for(call) == budget
@@ -158,7 +165,7 @@ pub fn Containment.begin(edit self, gate: u32, ring: Ring, budget: u32, depth: S
   @calls.push(Contained {
     gate,
     ring,
-    depth,
+    gate_call,
     deadline: Int(@clocks[ring]) + budget,
     tightest,
     numbers: core.numbers,
@@ -166,13 +173,13 @@ pub fn Containment.begin(edit self, gate: u32, ring: Ring, budget: u32, depth: S
   })
 }
 
-// Ends the newest gate call, which has this depth. Returns whether it was a contained one.
-pub fn Containment.end(edit self, depth: Size) -> Bool {
-  proved require every call in @calls { call.depth <= depth }
-  claim result == any call in old @calls { call.depth == depth }
+// Ends the newest gate call, given its position among them. Returns whether it was contained.
+pub fn Containment.end(edit self, gate_call: Size) -> Bool {
+  proved require every call in @calls { call.gate_call <= gate_call }
+  claim result == any call in old @calls { call.gate_call == gate_call }
   claim @calls == (old @calls)[..old @calls.size - Int(result)] and @clocks == old @clocks
 
-  is_contained = @calls.last() is some(call) and call.depth == depth
+  is_contained = @calls.last() is some(call) and call.gate_call == gate_call
   if is_contained { @drop_from(@calls.size - 1) }
   is_contained
 }

@@ -25,8 +25,9 @@ pub data Core {
 pub data Context {
   descriptors: [Descriptor],
   ring: Ring,
-  // How many of the return addresses are from before the last gate call.
-  outer_returns: Size,
+  // How many of the return addresses are from before the latest gate call.
+  returns_at_gate: Size,
+  // The running ring has no depth left once the core holds this many return addresses.
   max_returns: Int,
 }
 
@@ -48,7 +49,7 @@ pub spec fn Core.is_sound(self, descriptors: [Descriptor], ring: Ring) -> Bool {
 pub fn Core.run(edit self, code: [Instruction], context: Context, edit steps_left: Size) -> Exit?
     fails Reason {
   proved require @is_sound(context.descriptors, context.ring) and code.size <= last_position
-  proved require context.outer_returns <= @returns.size
+  proved require context.returns_at_gate <= @returns.size
   claim @is_sound(context.descriptors, context.ring)
   claim steps_left <= old steps_left
   claim if succeeds and result is not none { steps_left > 0 and @next < code.size }
@@ -69,8 +70,8 @@ pub fn Core.run(edit self, code: [Instruction], context: Context, edit steps_lef
   claim if steps_left == old steps_left { self == old self }
 
   // The return addresses from before the last gate call are neither used nor changed.
-  claim context.outer_returns <= @returns.size
-    and every i in 0..context.outer_returns { @returns[i] == (old @returns)[i] }
+  claim context.returns_at_gate <= @returns.size
+    and every i in 0..context.returns_at_gate { @returns[i] == (old @returns)[i] }
 
   // A `call` is refused exactly when there's no room for its return address.
   claim if old steps_left == 1 and code.get(old @next) is some(:call(_)) {
@@ -259,7 +260,7 @@ inline fn Core.execute(edit self, instruction: Instruction, context: Context) ->
       next = destination
     }
     :leave => {
-      if @returns.size <= context.outer_returns { return :leave }
+      if @returns.size <= context.returns_at_gate { return :leave }
       next = @returns.remove(@returns.size - 1)
     }
     :enter(gate) => return :enter(gate)
@@ -392,7 +393,7 @@ pub spec fn Core.exit_for(self, instruction: Instruction, context: Context) -> E
   match instruction {
     :halt(source) => :halt(@numbers[source])
     :enter(gate) => :enter(gate)
-    :leave if @returns.size <= context.outer_returns => :leave
+    :leave if @returns.size <= context.returns_at_gate => :leave
     else => none
   }
 }

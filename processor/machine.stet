@@ -23,7 +23,7 @@ pub type Machine {
   segment: u16,
   core: Core,
   // The gate calls that haven't returned, oldest first.
-  callers: List<Caller> = [],
+  gate_calls: List<GateCall> = [],
   contained: Containment = Containment(),
   // The call that the next step will drop.
   failing: Failing? = none,
@@ -36,7 +36,7 @@ pub type Machine {
     gate.matches(@descriptors) and gate.entry.offset % word_size == 0
   }
   claim segments.have_one_stack_each(@descriptors)
-  claim every caller in @callers { caller.matches(@descriptors) }
+  claim every gate_call in @gate_calls { gate_call.matches(@descriptors) }
 
   // A gate call is one step, so this limits the work that a step can ask of the host.
   claim every gate in @gates { gate.parameters.size <= 255 }
@@ -58,26 +58,27 @@ pub type Machine {
   }
 
   // No gate call has gone outward, so no return goes inward.
-  claim every caller in @callers { caller.ring() >= @descriptors[@segment].ring }
-  claim every j in 0..@callers.size {
-    every i in 0..j { @callers[i].ring() >= @callers[j].ring() }
+  claim every gate_call in @gate_calls { gate_call.caller_ring() >= @descriptors[@segment].ring }
+  claim every j in 0..@gate_calls.size {
+    every i in 0..j { @gate_calls[i].caller_ring() >= @gate_calls[j].caller_ring() }
   }
 
   // Each gate call will return to the instruction after its `enter`, and to the plain calls that
   // were under way there.
-  claim every caller in @callers {
-    @code[caller.segment].get(caller.next - 1) is some(:enter(_))
-      and caller.returns <= @core.returns.size
+  claim every gate_call in @gate_calls {
+    @code[gate_call.segment].get(gate_call.next - 1) is some(:enter(_))
+      and gate_call.returns <= @core.returns.size
   }
-  claim every j in 0..@callers.size {
-    every i in 0..j { @callers[i].returns <= @callers[j].returns }
+  claim every j in 0..@gate_calls.size {
+    every i in 0..j { @gate_calls[i].returns <= @gate_calls[j].returns }
   }
 
   // An inward call has all the calls so far outside it, and one within a ring adds none to those.
-  claim every i, caller in @callers {
-    entered = @callers.get(i + 1)?.ring() else @descriptors[@segment].ring
-    earlier = @callers.get(i - 1)?.outer_calls else 0
-    caller.outer_calls == if entered < caller.ring() { i + 1 + caller.returns } else { earlier }
+  claim every i, gate_call in @gate_calls {
+    entered = @gate_calls.get(i + 1)?.caller_ring() else @descriptors[@segment].ring
+    earlier = @gate_calls.get(i - 1)?.outer_calls else 0
+    gate_call.outer_calls
+      == if entered < gate_call.caller_ring() { i + 1 + gate_call.returns } else { earlier }
   }
 
   // Each contained call is a gate call that's under way, and covers the ring of its gate's entry.
@@ -86,16 +87,17 @@ pub type Machine {
     call.gate < @gates.size
       and call.ring == @gates[call.gate].ring
       and call.ring >= @descriptors[@segment].ring
-      and call.depth < @callers.size
+      and call.gate_call < @gate_calls.size
   }
   claim every call in @contained.calls {
-    every i in call.depth + 1..@callers.size { @callers[i].ring() <= call.ring }
+    every i in call.gate_call + 1..@gate_calls.size { @gate_calls[i].caller_ring() <= call.ring }
   }
 
   // The addresses that a failure would restore have no more than their caller's rights.
   claim every call in @contained.calls {
     every pointer in call.pointers {
-      pointer.matches(@descriptors) and pointer.address.trust >= @callers[call.depth].ring()
+      pointer.matches(@descriptors)
+        and pointer.address.trust >= @gate_calls[call.gate_call].caller_ring()
     }
   }
 

@@ -2,34 +2,37 @@
 
 part of machine
 
-// What a gate call's return restores. `stack` is the caller's, without the arguments.
-data Caller {
+// A gate call that's under way. The core keeps the plain calls, as return addresses.
+data GateCall {
+  // Where its caller will go on, and that caller's stack without the arguments.
   segment: u16,
   next: Position,
   stack: Pointer,
+  // How many return addresses the core held at the `enter`.
   returns: Size,
-  // How many of the calls up to and including this one were made outside its entry's ring.
+  // How many calls of both kinds, up to and including this one, were made by rings that are less
+  // trusted than its entry's.
   outer_calls: Size,
 }
 
 // The running ring has no depth left once the core holds this many return addresses.
-inline fn Machine.max_returns(self) -> Int { @max_call_depth + @outer_calls() - @callers.size }
+inline fn Machine.max_returns(self) -> Int { @max_call_depth + @outer_calls() - @gate_calls.size }
 
 // How many of the calls under way were made by less trusted rings than the running one.
 inline fn Machine.outer_calls(self) -> Size {
-  claim result + @own_calls() == @callers.size + @core.returns.size
+  claim result + @own_calls() == @gate_calls.size + @core.returns.size
 
-  proof share_outer_calls(self, @callers.size - 1)
-  @callers.last()?.outer_calls else 0
+  proof share_outer_calls(self, @gate_calls.size - 1)
+  @gate_calls.last()?.outer_calls else 0
 }
 
 // The gate calls that the running ring has made have the `outer_calls` of the one that entered it.
 proof fn share_outer_calls(machine: Machine, last: Int) {
-  require last < machine.callers.size
+  require last < machine.gate_calls.size
   decreases last + 1
   claim every i in 0..=last {
-    if machine.callers[i].ring() == machine.ring() {
-      machine.callers[last].outer_calls == (machine.callers.get(i - 1)?.outer_calls else 0)
+    if machine.gate_calls[i].caller_ring() == machine.ring() {
+      machine.gate_calls[last].outer_calls == (machine.gate_calls.get(i - 1)?.outer_calls else 0)
     }
   }
 
@@ -38,22 +41,22 @@ proof fn share_outer_calls(machine: Machine, last: Int) {
 
 // The rest of this file defines terms for the machine's claims.
 
-spec fn Caller.ring(self) -> Ring { @stack.address.trust }
+spec fn GateCall.caller_ring(self) -> Ring { @stack.address.trust }
 
-spec fn Caller.matches(self, descriptors: [Descriptor]) -> Bool {
+spec fn GateCall.matches(self, descriptors: [Descriptor]) -> Bool {
   @segment < descriptors.size and @stack.is_stack_of(descriptors, descriptors[@segment].ring)
 }
 
-spec fn Machine.has_resumed(self, caller: Caller) -> Bool {
-  @segment == caller.segment
-    and @core.next == caller.next
-    and @core.pointers[stack_register] == caller.stack
+spec fn Machine.has_resumed(self, gate_call: GateCall) -> Bool {
+  @segment == gate_call.segment
+    and @core.next == gate_call.next
+    and @core.pointers[stack_register] == gate_call.stack
 }
 
 // How many of the calls under way the running ring has made. None goes outward, so those are all
 // that were made since the last gate call from a less trusted ring.
 spec fn Machine.own_calls(self) -> Int {
-  inward = @callers.find_last_where(caller => caller.ring() > @ring())
-    else return @callers.size + @core.returns.size
-  @callers[inward + 1..].size + @core.returns.size - @callers[inward].returns
+  inward = @gate_calls.find_last_where(gate_call => gate_call.caller_ring() > @ring())
+    else return @gate_calls.size + @core.returns.size
+  @gate_calls[inward + 1..].size + @core.returns.size - @gate_calls[inward].returns
 }

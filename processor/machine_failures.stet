@@ -34,15 +34,15 @@ fn Machine.drop_failed_call(edit self, failing: Failing) {
 
   Failing { position, status } = failing
   call = @contained.calls[position]
-  caller = @callers[call.depth]
-  @segment = caller.segment
-  @core.next = caller.next
+  gate_call = @gate_calls[call.gate_call]
+  @segment = gate_call.segment
+  @core.next = gate_call.next
   @core.numbers = call.numbers
   @core.numbers[status_register] = status
   @core.pointers[..stack_register].copy_from(call.pointers)
-  @core.pointers[stack_register] = caller.stack
-  @core.returns.truncate(caller.returns)
-  @callers.truncate(call.depth)
+  @core.pointers[stack_register] = gate_call.stack
+  @core.returns.truncate(gate_call.returns)
+  @gate_calls.truncate(call.gate_call)
   @contained.drop_from(position)
   @failing = none
 }
@@ -55,7 +55,7 @@ spec fn Machine.has_recorded(self, before: Machine, position: Int, cause: Cause)
   failure = Failure { gate: call.gate, cause, ring: before.ring(), location: before.location() }
   @segment == before.segment
     and @core == before.core
-    and @callers == before.callers
+    and @gate_calls == before.gate_calls
     and @contained == before.contained
     and @failing is some(failing)
     and failing.position == position
@@ -82,8 +82,8 @@ spec fn Machine.has_recorded_refusal(self, before: Machine, number: u32) -> Bool
 // had at the `enter` and the status.
 spec fn Machine.has_dropped(self, before: Machine, failing: Failing) -> Bool {
   call = before.contained.calls.get(failing.position) else return false
-  caller = before.callers.get(call.depth) else return false
-  @has_resumed(caller)
+  gate_call = before.gate_calls.get(call.gate_call) else return false
+  @has_resumed(gate_call)
     and (every register, number in @core.numbers {
       number == if register == 15 { failing.status } else { call.numbers[register] }
     })
@@ -91,8 +91,8 @@ spec fn Machine.has_dropped(self, before: Machine, failing: Failing) -> Bool {
       @core.pointers[register] == call.pointers[register]
     })
     and @core.memory == before.core.memory
-    and @core.returns == before.core.returns[..caller.returns]
-    and @callers == before.callers[..call.depth]
+    and @core.returns == before.core.returns[..gate_call.returns]
+    and @gate_calls == before.gate_calls[..call.gate_call]
     and @contained.calls == before.contained.calls[..failing.position]
     and @failures_by_gate == before.failures_by_gate
     and @failing is none

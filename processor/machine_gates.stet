@@ -36,13 +36,13 @@ fn Machine.enter(edit self, number: u32) fails Reason {
   // It will return to the next instruction, with the arguments dropped from the caller's stack.
   claim if succeeds {
     sp = (old self).address(stack_register)
-    @callers.last() is some(caller)
-      and @callers == old @callers + [caller]
-      and caller.segment == old @segment
-      and caller.next == old @core.next + 1
-      and caller.returns == @core.returns.size
-      and caller.stack.address.segment == sp.segment
-      and caller.stack.address.offset == sp.offset + @gates[number].parameters.size * word_size
+    @gate_calls.last() is some(gate_call)
+      and @gate_calls == old @gate_calls + [gate_call]
+      and gate_call.segment == old @segment
+      and gate_call.next == old @core.next + 1
+      and gate_call.returns == @core.returns.size
+      and gate_call.stack.address.segment == sp.segment
+      and gate_call.stack.address.offset == sp.offset + @gates[number].parameters.size * word_size
   }
 
   // An address in a register gains no trust by going inward.
@@ -97,17 +97,17 @@ fn Machine.enter(edit self, number: u32) fails Reason {
     inner_stack.move_to(inner_stack.top_after_pushing(count) else fail :stack_overflow(gate.ring))
     @core.memory.copy_words(stack, inner_stack, count)
     @core.pointers[stack_register] = inner_stack
-    outer_calls = @callers.size + 1 + @core.returns.size
+    outer_calls = @gate_calls.size + 1 + @core.returns.size
   }
 
   // The `enter` is charged to the calls that cover it, which don't include the one that it makes.
   @contained.charge(ring, 1)
   if gate.budget is some(budget) {
-    @contained.begin(number, gate.ring, budget, @callers.size, @core)
+    @contained.begin(number, gate.ring, budget, @gate_calls.size, @core)
   }
 
   stack.move_to(end)
-  @callers.push(Caller {
+  @gate_calls.push(GateCall {
     segment: @segment,
     next: @core.next + 1,
     stack,
@@ -123,13 +123,13 @@ inline fn Machine.leave(edit self) fails Reason {
   proved require @is_ready() and @is_back_at_gate()
   claim never panics
   claim @failing is none and @failures_by_gate == old @failures_by_gate
-  claim if (old @callers).is_empty() { fails :nothing_to_return_to } else { succeeds }
+  claim if (old @gate_calls).is_empty() { fails :nothing_to_return_to } else { succeeds }
   claim if fails { self == old self }
 
   // It lands where the latest gate call said that it would, on that caller's stack.
-  claim if (old @callers).last() is some(caller) {
-    old @callers == @callers + [caller]
-      and @has_resumed(caller)
+  claim if (old @gate_calls).last() is some(gate_call) {
+    old @gate_calls == @gate_calls + [gate_call]
+      and @has_resumed(gate_call)
       and @core.returns == old @core.returns
   }
 
@@ -140,7 +140,9 @@ inline fn Machine.leave(edit self) fails Reason {
   }
 
   // The `ret` is charged to the calls that cover it, and only the one that it ends is forgotten.
-  spec is_contained = any call in old @contained.calls { call.depth == old @callers.size - 1 }
+  spec is_contained = any call in old @contained.calls {
+    call.gate_call == old @gate_calls.size - 1
+  }
 
   claim @contained.calls == (old @contained.calls)[..old @contained.calls.size - Int(is_contained)]
   claim every ring: Ring {
@@ -160,15 +162,15 @@ inline fn Machine.leave(edit self) fails Reason {
     number == if is_contained and register == 15 { 0 } else { (old @core.numbers)[register] }
   }
 
-  caller = @callers.pop() else fail :nothing_to_return_to
+  gate_call = @gate_calls.pop() else fail :nothing_to_return_to
   @contained.charge(@descriptors[@segment].ring, 1)
-  @segment = caller.segment
-  @core.next = caller.next
-  @core.pointers[stack_register] = caller.stack
-  if @contained.end(@callers.size) { @core.numbers[status_register] = 0 }
+  @segment = gate_call.segment
+  @core.next = gate_call.next
+  @core.pointers[stack_register] = gate_call.stack
+  if @contained.end(@gate_calls.size) { @core.numbers[status_register] = 0 }
 
   // An address that the inner ring leaves in a register mustn't lend its rights to the caller.
-  ring = @descriptors[caller.segment].ring
+  ring = @descriptors[gate_call.segment].ring
   for edit pointer in @core.pointers {
     if pointer.address.trust < ring {
       pointer = Pointer(@descriptors, Address { ..pointer.address, trust: ring })
@@ -207,10 +209,10 @@ spec fn Machine.gate_fault(self, number: u32) -> Reason? {
 
 // Whether it has just made one more gate call, and is at the entry of a gate that was open to it.
 spec fn Machine.has_entered_from(self, before: Machine) -> Bool {
-  @callers.last() is some(caller)
-    and @callers == before.callers + [caller]
-    and caller.segment == before.segment
-    and @code[caller.segment][caller.next - 1] is :enter(number)
+  @gate_calls.last() is some(gate_call)
+    and @gate_calls == before.gate_calls + [gate_call]
+    and gate_call.segment == before.segment
+    and @code[gate_call.segment][gate_call.next - 1] is :enter(number)
     and @gates.get(number) is some(gate)
     and @location() == gate.entry
     and before.ring() <= gate.callers
@@ -230,15 +232,15 @@ spec fn Machine.holds_only_rights_of(self, ring: Ring) -> Bool {
 // all of that budget and the caller's registers. No contained call may come from anywhere else.
 spec fn Machine.tracks_new_call(self, before: Machine) -> Bool {
   count = before.contained.calls.size
-  if @callers.size <= before.callers.size { return @contained.calls.size <= count }
-  caller = @callers.last() else return false
-  some(:enter(number)) = @code[caller.segment].get(caller.next - 1) else return false
+  if @gate_calls.size <= before.gate_calls.size { return @contained.calls.size <= count }
+  gate_call = @gate_calls.last() else return false
+  some(:enter(number)) = @code[gate_call.segment].get(gate_call.next - 1) else return false
   gate = @gates.get(number) else return false
   budget = gate.budget else return @contained.calls.size == count
   @contained.calls.size == count + 1
     and @contained.calls.last() is some(call)
     and call.gate == number
-    and call.depth == @callers.size - 1
+    and call.gate_call == @gate_calls.size - 1
     and @contained.left_for(call) == budget
     and call.numbers == @core.numbers
     and every register in 0..stack_register { call.pointers[register] == @core.pointers[register] }
@@ -246,10 +248,10 @@ spec fn Machine.tracks_new_call(self, before: Machine) -> Bool {
 
 // Whether each plain call since the latest gate call has returned.
 spec fn Machine.is_back_at_gate(self) -> Bool {
-  if @callers.last() is some(caller) { @core.returns.size == caller.returns }
+  if @gate_calls.last() is some(gate_call) { @core.returns.size == gate_call.returns }
 }
 
 // The caller of the gate call that the next instruction returns from, if it does.
-spec fn Machine.returning_to(self) -> Caller? {
-  if @next_instruction() is some(:leave) and @is_back_at_gate() { @callers.last() } else { none }
+spec fn Machine.returning_to(self) -> GateCall? {
+  if @next_instruction() is some(:leave) and @is_back_at_gate() { @gate_calls.last() } else { none }
 }

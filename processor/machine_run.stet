@@ -37,8 +37,8 @@ pub fn Machine.run(edit self, max_steps: Size) -> Outcome {
     (old self).next_instruction() is some(:enter(_))
   }
 
-  claim if max_steps == 1 and (old self).returning_to() is some(caller) {
-    result is :out_of_steps and @has_resumed(caller)
+  claim if max_steps == 1 and (old self).returning_to() is some(gate_call) {
+    result is :out_of_steps and @has_resumed(gate_call)
   }
 
   // It's `run_stage`, repeated. That lets a proof compare two runs.
@@ -67,8 +67,10 @@ pub fn Machine.run(edit self, max_steps: Size) -> Outcome {
       @holds_only_rights_of((old self).ring())
     }
 
-    invariant if max_steps == 1 and steps_left == 0 and (old self).returning_to() is some(caller) {
-      @has_resumed(caller)
+    invariant if max_steps == 1
+        and steps_left == 0
+        and (old self).returning_to() is some(gate_call) {
+      @has_resumed(gate_call)
     }
 
     if @run_stage(edit steps_left) is some(outcome) { return outcome }
@@ -104,8 +106,8 @@ fn Machine.run_stage(edit self, edit steps_left: Size) -> Outcome? {
     }
   }
 
-  claim if old steps_left > 0 and (old self).returning_to() is some(caller) {
-    result is none and @has_resumed(caller)
+  claim if old steps_left > 0 and (old self).returning_to() is some(gate_call) {
+    result is none and @has_resumed(gate_call)
   }
 
   // Covered code never ends the run.
@@ -213,8 +215,8 @@ inline fn Machine.run_segment(edit self, edit steps_left: Size) -> Outcome? fail
   claim if @ring() < (old self).ring() { @holds_only_rights_of((old self).ring()) }
 
   // A gate call's `ret` always goes back to its caller.
-  claim if old steps_left > 0 and (old self).returning_to() is some(caller) {
-    succeeds and result is none and @has_resumed(caller)
+  claim if old steps_left > 0 and (old self).returning_to() is some(gate_call) {
+    succeeds and result is none and @has_resumed(gate_call)
   }
 
   claim if old steps_left == 0 { succeeds and result == :out_of_steps and self == old self }
@@ -265,7 +267,7 @@ inline fn Machine.run_core(edit self, edit steps_left: Size) -> Exit? fails Reas
   context = Context {
     descriptors: @descriptors,
     ring,
-    outer_returns: @callers.last()?.returns else 0,
+    returns_at_gate: @gate_calls.last()?.returns else 0,
     max_returns: @max_returns(),
   }
 
@@ -301,7 +303,7 @@ spec fn Machine.next_instruction(self) -> Instruction? {
 // have done so, and nothing else about any of them has changed.
 spec fn Machine.has_charged(self, before: Machine, steps: Int) -> Bool {
   before.contained.can_pay(before.ring(), steps) and every i, call in before.contained.calls {
-    if call.depth < @callers.size {
+    if call.gate_call < @gate_calls.size {
       cost = if call.ring == before.ring() { steps } else { 0 }
       @contained.calls.get(i) == call
         and @contained.left_for(call) == before.contained.left_for(call) - cost

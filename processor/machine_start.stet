@@ -10,7 +10,7 @@ pub fn Machine.new(program: Program) -> Machine fails BadProgram {
   // failed.
   claim if succeeds {
     result.location() == program.start
-      and result.callers.is_empty()
+      and result.gate_calls.is_empty()
       and (every failures in result.failures_by_gate {
         failures == Failures { count: 0, latest: none }
       })
