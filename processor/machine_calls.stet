@@ -15,7 +15,25 @@ data GateCall {
   outer_calls: Size,
 }
 
-// The running ring has no depth left once the core holds this many return addresses.
+// Goes back to the caller. This takes a machine's fields, since the machine's claims don't hold
+// partway through a return or a drop.
+inline fn GateCall.resume_caller(self, edit segment: u16, edit core: Core) {
+  segment = @segment
+  core.next = @next
+  core.pointers[stack_register] = @stack
+}
+
+// Whether the running ring may make another call. Plain calls and gate calls share its depth, so an
+// `enter` gets the same test that the core gives a `call`.
+inline fn Machine.has_depth_left(self) -> Bool {
+  claim result == (@own_calls() < @max_call_depth)
+
+  @core.returns.size < @max_returns()
+}
+
+// The depth limit in the core's terms. The outer rings' calls don't count against the running ring,
+// so there may be that many more than `max_call_depth` in all. Those that aren't gate calls each
+// have a return address.
 inline fn Machine.max_returns(self) -> Int { @max_call_depth + @outer_calls() - @gate_calls.size }
 
 // How many of the calls under way were made by less trusted rings than the running one.

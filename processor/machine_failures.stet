@@ -35,12 +35,10 @@ fn Machine.drop_failed_call(edit self, failing: Failing) {
   Failing { position, status } = failing
   call = @contained.calls[position]
   gate_call = @gate_calls[call.gate_call]
-  @segment = gate_call.segment
-  @core.next = gate_call.next
+  gate_call.resume_caller(edit @segment, edit @core)
   @core.numbers = call.numbers
   @core.numbers[status_register] = status
   @core.pointers[..stack_register].copy_from(call.pointers)
-  @core.pointers[stack_register] = gate_call.stack
   @core.returns.truncate(gate_call.returns)
   @gate_calls.truncate(call.gate_call)
   @contained.drop_from(position)

@@ -82,7 +82,7 @@ fn Machine.enter(edit self, number: u32) fails Reason {
   gate = @gates.get(number) else fail :no_such_gate(number)
   ring = @ring()
   gate.check_caller(number, ring)
-  if @core.returns.size >= @max_returns() { fail :calls_too_deep }
+  if not @has_depth_left() { fail :calls_too_deep }
 
   count = gate.parameters.size
   var stack = @core.pointers[stack_register]
@@ -164,9 +164,7 @@ inline fn Machine.leave(edit self) fails Reason {
 
   gate_call = @gate_calls.pop() else fail :nothing_to_return_to
   @contained.charge(@descriptors[@segment].ring, 1)
-  @segment = gate_call.segment
-  @core.next = gate_call.next
-  @core.pointers[stack_register] = gate_call.stack
+  gate_call.resume_caller(edit @segment, edit @core)
   if @contained.end(@gate_calls.size) { @core.numbers[status_register] = 0 }
 
   // An address that the inner ring leaves in a register mustn't lend its rights to the caller.
