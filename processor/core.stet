@@ -34,6 +34,9 @@ pub data Context {
 // An instruction that the core leaves to the machine. The core stays at that instruction.
 pub type Exit = halt(Int) | enter(u32) | leave
 
+// Why the core stopped. It `goes_on` if it only used up the steps that it was given.
+pub type Ending = goes_on | exited(Exit) | faulted(Reason)
+
 // Memory and the address registers agree with the table, sp is in the running ring's own stack, and
 // no address register is trusted more than that ring.
 pub spec fn Core.is_sound(self, descriptors: [Descriptor], ring: Ring) -> Bool {
@@ -45,28 +48,27 @@ pub spec fn Core.is_sound(self, descriptors: [Descriptor], ring: Ring) -> Bool {
     }
 }
 
-// Runs until an exit or a fault. Returns none if the steps are used up first.
-pub fn Core.run(edit self, code: [Instruction], context: Context, edit steps_left: Size) -> Exit?
-    fails Reason {
+// Runs until an exit or a fault, or until the steps are used up.
+pub fn Core.run(edit self, code: [Instruction], context: Context, edit steps_left: Size) -> Ending {
   proved require @is_sound(context.descriptors, context.ring) and code.size <= last_position
   proved require context.returns_at_gate <= @returns.size
   claim @is_sound(context.descriptors, context.ring)
   claim steps_left <= old steps_left
-  claim if succeeds and result is not none { steps_left > 0 and @next < code.size }
+  claim if result is :exited(_) { steps_left > 0 and @next < code.size }
   claim never panics
 
   // Whatever the code does, it changes no byte of a segment that its ring may not write.
   claim spares_others(context, old @memory.bytes, @memory.bytes)
 
   // It stops at the instruction that asks for an exit, and does so at once if that's the first.
-  claim if succeeds and result is some(exit) { @exit_for(code[@next], context) == exit }
+  claim if result is :exited(exit) { @exit_for(code[@next], context) == exit }
   claim if old steps_left > 0
       and code.get(old @next) is some(first)
       and (old self).exit_for(first, context) is some(exit) {
-    succeeds and result == exit and self == old self and steps_left == old steps_left
+    result == :exited(exit) and self == old self and steps_left == old steps_left
   }
 
-  claim if old steps_left == 0 { succeeds and result is none }
+  claim if old steps_left == 0 { result is :goes_on }
   claim if steps_left == old steps_left { self == old self }
 
   // The return addresses from before the last gate call are neither used nor changed.
@@ -75,32 +77,30 @@ pub fn Core.run(edit self, code: [Instruction], context: Context, edit steps_lef
 
   // A `call` is refused exactly when there's no room for its return address.
   claim if old steps_left == 1 and code.get(old @next) is some(:call(_)) {
-    if old @returns.size < context.max_returns { succeeds } else { fails :calls_too_deep }
+    if old @returns.size < context.max_returns {
+      result is :goes_on
+    } else {
+      result is :faulted(:calls_too_deep)
+    }
   }
 
-  claim if fails :calls_too_deep { @returns.size >= context.max_returns }
+  claim if result is :faulted(:calls_too_deep) { @returns.size >= context.max_returns }
 
   // It's `execute`, repeated. That lets a proof compare two runs.
   spec whole = (old self).after_running(code, context, old steps_left)
 
-  claim whole is some(run) and run.core == self and run.steps_left == steps_left
-  claim if whole is some(run) {
-    match run.ending {
-      :goes_on => succeeds and result is none
-      :exited(exit) => succeeds and result == exit
-      :faulted(reason) => fails failure and failure == reason
-    }
-  }
+  claim whole == Run { core: self, steps_left, ending: result }
 
   while steps_left > 0 {
     invariant @after_running(code, context, steps_left) == whole
 
-    instruction = code.get(@next) else fail :past_end_of_code
-    if @execute(instruction, context) is some(exit) { return exit }
+    instruction = code.get(@next) else return :faulted(:past_end_of_code)
+    asked = @execute(instruction, context) catch reason { return :faulted(reason) }
+    if asked is some(exit) { return :exited(exit) }
     steps_left -= 1
   }
 
-  none
+  :goes_on
 }
 
 inline fn Core.execute(edit self, instruction: Instruction, context: Context) -> Exit?

@@ -11,8 +11,6 @@ pub spec fn Core.looks_like(self, other: Core, descriptors: [Descriptor], ring: 
     and @memory.looks_like(other.memory, descriptors, ring)
 }
 
-pub type Ending = goes_on | exited(Exit) | faulted(Reason)
-
 data Step { core: Core, ending: Ending }
 
 pub data Run { core: Core, steps_left: Size, ending: Ending }

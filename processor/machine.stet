@@ -5,7 +5,7 @@ part machine_start, machine_run, machine_gates, machine_calls, machine_failures,
 part machine_after, machine_secrecy
 
 import ./containment { Containment }
-import ./core { Context, Core, Ending, Exit }
+import ./core { Context, Core, Ending }
 import ./fault { Cause, Failure, Failures, Fault, Reason }
 import ./gates { Arguments, ReadyGate }
 import ./instruction { AddressSource, Instruction, Position, Source, last_position, stack_register }

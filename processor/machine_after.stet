@@ -44,15 +44,12 @@ fn Machine.after_segment(self, steps: Size) -> Stage? {
 }
 
 // A machine whose core has stopped, and why.
-data Stop { machine: Machine, steps_left: Size, ending: Ending }
+data Stop { machine: Machine, ending: Ending }
 
 fn Machine.after_core(self, steps: Size) -> Stop? {
   var machine = copy self, steps_left = steps
-  exit = machine.run_core(edit steps_left) catch reason {
-    return Stop { machine, steps_left, ending: :faulted(reason) }
-  }
-
-  Stop { machine, steps_left, ending: if exit is some(asked) { :exited(asked) } else { :goes_on } }
+  ending = machine.run_core(edit steps_left)
+  Stop { machine, ending }
 }
 
 // A machine after a gate call or a return, and why that was refused if it was.

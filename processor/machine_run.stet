@@ -242,10 +242,11 @@ inline fn Machine.run_segment(edit self, edit steps_left: Size) -> Outcome? fail
   }
 
   match @run_core(edit steps_left) {
-    none => return :out_of_steps
-    some(:halt(number)) => return :halted(number)
-    some(:enter(gate)) => @enter(gate)
-    some(:leave) => @leave()
+    :goes_on => return :out_of_steps
+    :faulted(reason) => fail reason
+    :exited(:halt(number)) => return :halted(number)
+    :exited(:enter(gate)) => @enter(gate)
+    :exited(:leave) => @leave()
   }
 
   steps_left -= 1
@@ -254,13 +255,17 @@ inline fn Machine.run_segment(edit self, edit steps_left: Size) -> Outcome? fail
 
 // The core knows nothing of budgets. It's given no more steps than they have, and charged
 // afterward.
-inline fn Machine.run_core(edit self, edit steps_left: Size) -> Exit? fails Reason {
+inline fn Machine.run_core(edit self, edit steps_left: Size) -> Ending {
   // A `call` is refused exactly when its own ring has no depth left.
   claim if old steps_left == 1 and (old self).next_instruction() is some(:call(_)) {
-    if (old self).own_calls() < @max_call_depth { succeeds } else { fails :calls_too_deep }
+    if (old self).own_calls() < @max_call_depth {
+      result is not :faulted(_)
+    } else {
+      result is :faulted(:calls_too_deep)
+    }
   }
 
-  claim if fails :calls_too_deep { @own_calls() >= @max_call_depth }
+  claim if result is :faulted(:calls_too_deep) { @own_calls() >= @max_call_depth }
 
   ring = @ring()
   allowed = @steps_allowed(steps_left)
@@ -272,15 +277,10 @@ inline fn Machine.run_core(edit self, edit steps_left: Size) -> Exit? fails Reas
   }
 
   var unused: Size = allowed
-  exit = @core.run(@code[@segment], context, edit unused) catch reason {
-    @contained.charge(ring, allowed - unused)
-    steps_left -= allowed - unused
-    fail reason
-  }
-
+  ending = @core.run(@code[@segment], context, edit unused)
   @contained.charge(ring, allowed - unused)
   steps_left -= allowed - unused
-  exit
+  ending
 }
 
 inline fn Machine.steps_allowed(self, steps_left: Size) -> Size {
