@@ -2,7 +2,7 @@
 // true of that, and each of its parts has one job.
 
 part machine_start, machine_run, machine_gates, machine_calls, machine_failures, machine_host
-part machine_after, machine_secrecy
+part machine_gate_rules, machine_after, machine_secrecy
 
 import ./containment { Containment }
 import ./core { Context, Core, Ending }

@@ -35,11 +35,7 @@ fn Machine.after_segment(self, steps: Size) -> Stage? {
   proved require @is_ready()
 
   var machine = copy self, steps_left = steps
-  outcome = machine.run_segment(edit steps_left) catch reason {
-    fault = Fault { reason, ring: machine.ring(), location: machine.location() }
-    return Stage { machine, steps_left, outcome: :faulted(fault) }
-  }
-
+  outcome = machine.run_segment(edit steps_left)
   Stage { machine, steps_left, outcome }
 }
 

@@ -70,12 +70,6 @@ spec fn Machine.has_recorded(self, before: Machine, position: Int, cause: Cause)
     }
 }
 
-// Whether the newest call has failed because a gate call was refused, and nothing else has changed.
-spec fn Machine.has_recorded_refusal(self, before: Machine, number: u32) -> Bool {
-  before.gate_fault(number) is some(reason)
-    and @has_recorded(before, before.contained.calls.size - 1, :faulted(reason))
-}
-
 // Whether a failed call is gone, with all that were made under it, and its caller has just what it
 // had at the `enter` and the status.
 spec fn Machine.has_dropped(self, before: Machine, failing: Failing) -> Bool {

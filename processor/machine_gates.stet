@@ -205,27 +205,6 @@ spec fn Machine.gate_fault(self, number: u32) -> Reason? {
   gates.first_fault(words, gate.parameters, @descriptors)
 }
 
-// Whether it has just made one more gate call, and is at the entry of a gate that was open to it.
-spec fn Machine.has_entered_from(self, before: Machine) -> Bool {
-  @gate_calls.last() is some(gate_call)
-    and @gate_calls == before.gate_calls + [gate_call]
-    and gate_call.segment == before.segment
-    and @code[gate_call.segment][gate_call.next - 1] is :enter(number)
-    and @gates.get(number) is some(gate)
-    and @location() == gate.entry
-    and before.ring() <= gate.callers
-}
-
-// Whether no address in a0 to a7, or on the stack, is trusted more than this ring.
-spec fn Machine.holds_only_rights_of(self, ring: Ring) -> Bool {
-  stack = @core.pointers[stack_register]
-  entry = @descriptors.get(stack.address.segment) else return false
-  (every register in 0..stack_register { @core.pointers[register].address.trust >= ring })
-    and every word in stack.word()..(entry.base + entry.limit) / word_size {
-      if @core.memory.address_in(word) is some(address) { address.trust >= ring }
-    }
-}
-
 // Whether a gate call that has just been made is contained exactly if its gate has a budget, with
 // all of that budget and the caller's registers. No contained call may come from anywhere else.
 spec fn Machine.tracks_new_call(self, before: Machine) -> Bool {
@@ -247,9 +226,4 @@ spec fn Machine.tracks_new_call(self, before: Machine) -> Bool {
 // Whether each plain call since the latest gate call has returned.
 spec fn Machine.is_back_at_gate(self) -> Bool {
   if @gate_calls.last() is some(gate_call) { @core.returns.size == gate_call.returns }
-}
-
-// The caller of the gate call that the next instruction returns from, if it does.
-spec fn Machine.returning_to(self) -> GateCall? {
-  if @next_instruction() is some(:leave) and @is_back_at_gate() { @gate_calls.last() } else { none }
 }
