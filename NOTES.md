@@ -26,6 +26,3 @@ PROCESSOR.md defines the instructions, the checks, call depth, contained calls, 
 - A gate's count of failures stops at 2^63 - 1, which would take centuries to reach.
 - A jump past the end of its segment succeeds, and the fault is reported at its destination.
 - A jump, branch or `call` to a label that isn't at a multiple of 8 assembles, but is itself a `bad_instruction` when it's reached, even if it's a branch that wouldn't be taken.
-- `Machine.new` has no memory limit. It reserves the segments' limits, a quarter more for tags, and a decoded copy of the code that's somewhat larger than the code. A host that takes a `Program` from a stranger has to add up those limits, and look at its `max_call_depth`.
-- A contained call that stays in its ring shares its caller's stack, rights and call depth, and a failure doesn't undo what it wrote there.
-- A failure is counted against the gate of the call that failed, and not those of the calls that are dropped with it.

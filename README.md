@@ -1,11 +1,18 @@
 # rings
 
-An invented processor with segments, four privilege rings and call gates, as a Stet package. Use it to try placing a helper, such as a screen reader, between applications (ring 3) and the kernel (ring 0).
+This Stet package simulates an invented processor, so that you can try placing a helper, such as a screen reader, between applications and the kernel in privilege. Your own program, the *host*, gives it assembly text or bytes to run, and gets back a result or the exact reason for a fault.
 
-A call through a gate switches stacks, copies the arguments, and checks each address among them against the rights of the ring that it first came from. A run ends with a result or an exact fault. If a gate has a budget, its caller outlives a helper that crashes, halts or hangs.
+The processor divides memory into *segments*, each with a size limit and a ring. A *ring* is a level of privilege, and there are four. The kernel runs in ring 0, the innermost and most trusted, and apps run in ring 3, the outermost. Code can't use a more trusted ring's memory, unless a segment is declared open for it to read.
 
-## Using it
-Add the package with `stet add PATH/TO/rings lab/rings`. Here an app tries to have the kernel read a secret for it:
+A *gate* is a declared entry point, and the only way to call into a more trusted ring. Such a call switches stacks, copies the arguments, and checks each address among them against the rights of the least trusted ring that has held it. So an address from an app reaches only the memory that the app could use itself, even in the kernel's hands.
+
+## Running a program
+In an empty folder, make a project and add this package to it. `PATH/TO/rings` is the folder that has this README.
+```sh
+stet new . tool empty
+stet add PATH/TO/rings lab/rings
+```
+Replace src/main.stet with this host. In its program, an app tries to have the kernel read a secret for it:
 
 ```stet
 import lab/rings
@@ -43,22 +50,26 @@ fn main() {
   }
 }
 ```
+Then run it:
+```sh
+stet run
+```
 ```text
 fault at app+16 in ring 3: argument 0: can't read 8 bytes at offset 0 of secret, as the address has only the rights of ring 3
 ```
-Move `secret` to ring 3, and it prints `result: 42`.
+The gate refused the call. Change `variables secret ring 0` to `ring 3`, and it prints `result: 42`.
 
-- `max_bytes` limits the total size of the segments. Without it there's no limit, and a few lines can ask for more memory than the host has.
-- Calls aren't counted in `max_bytes`. Each of the four rings may have `max_call_depth` of them under way, and at the default of 65,536 they can take up to about 150 MB in one machine, as measured on x86-64 with every call contained. A machine keeps that memory until it's dropped. To lower it, set `program.max_call_depth` before `Machine.new`. Each unit of depth allows about 2.3 KB, so a depth of 1,000 keeps calls under 3 MB.
-- A gate can have at most 255 parameters, since its call is one step but takes time for each of them. The assembler refuses one that has more, and `Machine.new` fails with the `BadProgram` `:too_many_parameters(name)`.
-- A `Program` is plain data. You can edit one, or skip the assembler and build one from your own bytes.
-- `fault.reason` is a variant that you can match on.
-- Between runs, a machine shows its `ring()`, `location()`, `number(register)`, `address(register)` and `bytes(segment)`. `run(1)` takes a single step.
-- [PROCESSOR.md](PROCESSOR.md) has the instructions, their encoding, the order of the checks and the assembly language.
-- [demo/](demo/main.stet) moves a screen reader from ring to ring, and has apps outlive one that crashes and one that hangs: `stet build demo/main.stet -o tmp/demo && tmp/demo`.
+[PROCESSOR.md](PROCESSOR.md) has the assembly language, the instructions, their encoding and the order of the checks. A `Program` is plain data, so you can also edit one, or skip the assembler and build one from your own bytes.
+
+[demo/](demo/main.stet) is a larger example. It moves a screen reader from ring to ring, and has apps outlive one that crashes and one that hangs. In this package's folder, run it with `stet run demo/main.stet`.
+
+### Reading a machine
+`run(1000)` takes at most 1,000 steps, and each instruction is one. After `:out_of_steps`, another run carries on from there, so `run(1)` takes a single step. Between runs, a machine shows its `ring()`, `location()`, `number(register)`, `address(register)` and `bytes(segment)`. You can get a segment's number from `program.find_segment(name)`.
+
+A fault has a `ring`, a `location` and a `reason`, which is a variant that you can match on.
 
 ### Feeding a machine
-Before a run or between two, the host can write bytes at any offset in a `variables` or `stack` segment, of any ring. Here a program waits for a key press:
+Before a run or between two, the host can write bytes at any offset in a `variables` or `stack` segment, of any ring. With this as the body of `main`, a program waits for a key press:
 
 ```stet
 program = rings.assemble("""
@@ -88,9 +99,26 @@ halted(65)
 A write that's refused fails with a `BadWrite`, which is `:no_such_segment`, `:read_only` or `:outside_segment`. The host writes only numbers, so a stored address stops being one if any of its bytes is written. [PROCESSOR.md](PROCESSOR.md#writes-by-the-host) has the rules.
 
 ### Outliving a helper
-Give its gate a budget of steps, as in `gate help(n) at helper callers 3 budget 1000`, or set a `Gate`'s `budget`. If the helper then faults, halts or uses up those steps, only the call fails. Its caller goes on with its registers as they were, and finds 1, 2 or 3 in `r15`, where a return leaves 0. [PROCESSOR.md](PROCESSOR.md#contained-calls) has the rules. The host can read each gate's failures:
+To let an app outlive a helper, give the helper's gate a `budget` of steps, in assembly or on its `Gate`. A call through that gate is *contained*. If the helper faults, halts or uses up those steps, only the call fails. Its caller goes on with its registers as they were, and finds 1, 2 or 3 in `r15`, where a return leaves 0. [PROCESSOR.md](PROCESSOR.md#contained-calls) has the rules. With this as the body of `main`, a helper hangs, and the host reads its gate's failures:
 
 ```stet
+program = rings.assemble("""
+  stack helper_stack ring 2 limit 0
+  stack app_stack ring 3 limit 0
+  gate help() at helper callers 3 budget 100
+
+  code helper ring 2
+  spin:
+    jump spin
+
+  start app
+  code app ring 3
+    enter help
+    halt r15
+  """)
+
+var machine = rings.Machine.new(program)
+Console.print("{machine.run(1000)}")
 if program.find_gate("help") is some(gate)
     and machine.failures(gate) is some(failures)
     and failures.latest is some(failure) {
@@ -98,15 +126,28 @@ if program.find_gate("help") is some(gate)
 }
 ```
 ```text
+halted(3)
 1 so far, and the last call through help failed: out of steps at helper+0 in ring 2
 ```
 A failure has a `ring`, a `location` and a `cause`, which is `:faulted(reason)`, `:halted(result)` or `:out_of_steps`.
+
+A failure restores the caller's registers, but not memory, so beware of two things:
+- **A helper's budget can stop a service in the helper's own ring halfway,** however large the service's budget is, because the helper pays for those steps too. A service that moves money may then have added to one balance and not taken from the other, and only the helper's gate shows a failure. A helper's budget can't stop a service in a more trusted ring, so put one there if it has to finish.
+- **A failure doesn't undo what a helper of any ring wrote to its caller's stack.** A helper in its caller's ring shares that stack, and one in a more trusted ring may write it too. `a0` to `a7` start out pointing at the top of the app's stack, so a helper that forgets to set one can overwrite what the app pushed, with no fault.
+
+### Running a stranger's program
+A few lines can ask for more memory than the host has, which would end the host, and a program may never halt. So set these limits for one that you don't trust:
+- **Limit its segments.** Pass `max_bytes` to `assemble`, as the first example does, since without it their total size has no limit. `Machine.new` has none either, so if you're given a `Program` and not its source, add up its segments' limits yourself. A machine reserves that much, a quarter more to mark the words that hold addresses, and a decoded copy of its code that's somewhat larger than the code.
+- **Limit its calls,** which `max_bytes` doesn't count, by setting `program.max_call_depth` before `Machine.new`. Each of the four rings may have that many under way. At the default of 65,536 they can take up to about 150 MB in one machine, as measured on x86-64 with every call contained, and a `Program` that you're given may ask for more. A machine keeps that memory until it's dropped. Each unit of depth allows about 2.3 KB, so a depth of 1,000 keeps calls under 3 MB.
+- **Limit its time** by the steps that you pass to `run`. A gate call is one step but takes time for each parameter, so a gate can have at most 255. The assembler refuses one that has more, and `Machine.new` fails with the `BadProgram` `:too_many_parameters(name)`.
 
 ## Speed
 Code is decoded once, and each address register keeps its segment's base and limits with the rights folded in, so an ordinary access never looks at the segment table. On one x86-64 core, [bench/](bench/main.stet) takes about 2 ns an instruction, with or without memory accesses, and about 50 ns for a trip to ring 0 and back with a checked buffer. A budget makes that trip about a third slower, since the caller's registers are saved. A step takes no longer when many calls cover it. A call through a gate of 255 checked parameters takes about 3 µs.
 
 ## What's proved
-These hold for any program and any bytes, within the two limits under [Where the proofs stop](#where-the-proofs-stop). An address's *trust* is the least trusted ring that has held it, and gives its rights.
+In short, less trusted code enters an inner ring only at a gate's entry, an address that's passed inward never gains its receiver's rights, and a gate call that's refused leaves both stacks and the ring unchanged. It's also proved that each access stays within its segment and its rights, that no contained call goes over its budget, and that `run` always ends. The assembler, most of the decoding, arithmetic and the wording of messages are [only tested](#whats-only-tested).
+
+The full list follows. All of this holds for any program and any bytes, within the two limits under [Where the proofs stop](#where-the-proofs-stop). An address's *trust* is the least trusted ring that has held it, and gives its rights.
 
 **Gates**
 - The ring becomes more trusted only by an `enter`, which arrives at the entry of the gate that its bytes name.
@@ -153,6 +194,7 @@ These hold for any program and any bytes, within the two limits under [Where the
 `stet prove --list-claims` lists the claims.
 
 ## What's only tested
+Tests check the following, and no proof does:
 - The rest of the decoding, and what's shown by the methods that a host reads a machine with.
 - What arithmetic and `trust` compute, where jumps land, how far `sp` moves within a ring, and that an instruction leaves the other number registers alone.
 - When an instruction faults, unless it's an access, a `call`, a gate call or a gate call's return, and which fault it reports, unless it's a `call` or a gate call.
